@@ -1,0 +1,97 @@
+// A table's columns, and how its rows are written as bytes.
+//
+// A cell is stored so that comparing two cells' bytes compares their values. So indexes, ranges
+// and sorts only ever deal with bytes, whatever the column's type.
+import bytes { Bytes }
+import cursor
+
+pub type Kind = int | text
+pub data Column is Bytes { name: Text, kind: Kind }
+
+// The cells of one row, each after its length.
+pub type Row = List<u8>
+
+// The text isn't a value of the column's type.
+pub data BadValue { column: Text, text: Text }
+
+BadValue is Shown {
+  fn text(self) -> LogLine { "{@column} holds 64-bit integers, and {@text} isn't one" }
+}
+
+// Reads a column's description, such as `taken:int`.
+pub fn Column.parse(description: Str) -> Column? {
+  (name, some(kind)) = description.cut_last(':') else return none
+  if name.is_empty() { return none }
+  Column { name, kind: try Kind.from_name(kind) }
+}
+
+// Maps the integers to the unsigned ones, keeping their order.
+fn biased(number: Int) -> u64 {
+  claim result == number + (1 << 63)
+
+  u64(i128(number) - i128(Int.min_value()))
+}
+
+fn unbiased(stored: u64) -> Int {
+  claim result == stored - (1 << 63)
+
+  Int(i128(stored) + i128(Int.min_value()))
+}
+
+// Returns the cell that stores this text.
+pub fn Column.cell_of(self, text: Str) -> List<u8> {
+  match @kind {
+    :text => copy text.bytes
+    :int => {
+      number = text.to_int() else fail BadValue { column: @name, text }
+      copy biased(number).be_bytes()[..]
+    }
+  }
+}
+
+// Returns none if the bytes aren't a cell of this column.
+pub fn Column.text_of(self, cell: [u8]) -> Text? {
+  match @kind {
+    :text => copy try cell.utf8()
+    :int => if cell.size == 8 { "{unbiased(cell.load_be64(0))}" } else { none }
+  }
+}
+
+pub fn encode_row(columns: [Column], texts: [Text]) -> Row {
+  require texts.size == columns.size
+
+  var row = List<u8>()
+  for at, column in columns {
+    cursor.put_length_prefixed(edit row, column.cell_of(texts[at]))
+  }
+
+  row
+}
+
+// Returns none if the bytes aren't a row with these columns.
+pub fn decode_row(columns: [Column], row: [u8]) -> List<Text>? {
+  var cells = cursor.new(row), texts = List<Text>()
+  for column in columns {
+    cell = cells.length_prefixed() catch _ { return none }
+    texts.push(try column.text_of(cell))
+  }
+
+  if cells.is_at_end() { texts } else { none }
+}
+
+// Finds one cell without decoding the others. Returns none if the row ends before it.
+pub fn cell_at(row: [u8], column: Size) -> [u8]? {
+  var cells = cursor.new(row)
+  for _ in 0..column {
+    _ = cells.length_prefixed() catch _ { return none }
+  }
+
+  cells.length_prefixed() catch _ { return none }
+}
+
+// The cells from `from` to `to`, with both included. An end that's none is open.
+pub data Range { from: List<u8>? = none, to: List<u8>? = none }
+
+pub fn Range.starts_after(self, cell: [u8]) -> Bool { @from is some(from) and cell.less(from) }
+pub fn Range.ends_before(self, cell: [u8]) -> Bool { @to is some(to) and to.less(cell) }
+pub fn Range.has(self, cell: [u8]) -> Bool { not @starts_after(cell) and not @ends_before(cell) }

@@ -1,0 +1,27 @@
+const size = Column { name: "size", kind: :int }
+const title = Column { name: "title", kind: :text }
+
+expect Column.parse("size:int") == size
+expect Column.parse("a:b:text") == Column { name: "a:b", kind: :text }
+expect Column.parse(each("size", ":int", "size:float")) is none
+
+test "a row reads back as it was written" (number: Int, text: Text) {
+  row = encode_row([size, title], ["{number}", text])
+  expect decode_row([size, title], row) == ["{number}", text]
+  expect cell_at(row, 1) == text.bytes
+  expect cell_at(row, 2) is none
+  expect decode_row([size], row) is none
+}
+
+test "integers' cells compare as the integers do" (a: Int, b: Int) {
+  expect size.cell_of("{a}").less(size.cell_of("{b}")) == (a < b)
+}
+
+test "a range has both of its ends" (from: i8?, to: i8?, number: i8) {
+  range = Range { from: from.map(n => size.cell_of("{n}")), to: to.map(n => size.cell_of("{n}")) }
+  expect range.has(size.cell_of("{number}")) == ((from else -128) <= number <= (to else 127))
+}
+
+test "an integer column refuses anything else" {
+  expect size.cell_of(each("", "1.5", " 1", "9223372036854775808")) fails BadValue { .. }
+}

@@ -1,0 +1,83 @@
+import io
+import system { FakeDisk }
+import ./pages { Damaged, Head, Meter }
+import ./schema { Column }
+
+with Fs, Disk, FileInfo, FileControl = FakeDisk.new()
+
+const layout = Layout { columns: [Column { name: "title", kind: :text }], page_size: 64 }
+
+type TitleSize = Int where 0 <= it <= 54
+
+fn insert_titles(titles: [Text]) {
+  var insert = begin_insert("media")
+  for title in titles { insert.add([title]) }
+  insert.commit()
+}
+
+fn titles_in(media: Table) -> List<Text> {
+  var titles = List<Text>(), head = Head.new(), meter = Meter {}
+  media.read_pages(0, media.page_count(), edit head, edit meter, (_, row) => {
+    titles.append(schema.decode_row(media.columns(), row) else panic("it's a row"))
+  })
+
+  expect meter == Meter { pages: media.page_count(), seeks: min(media.page_count(), 1) }
+  titles
+}
+
+test "rows come back in the order that they were inserted" (batches: List<List<TitleSize>>) {
+  create("media", layout)
+  var expected = List<Text>()
+  for sizes in batches {
+    titles = sizes.map(size => "x".repeat(size))
+    insert_titles(titles)
+    expected.extend(titles)
+  }
+
+  media = open("media")
+  expect titles_in(media) == expected
+  expect media.catalog.row_count == expected.size
+}
+
+test "small inserts share a page" {
+  create("media", layout)
+  for _ in 0..5 { insert_titles(["abc"]) }
+  expect open("media").page_count() == 1
+}
+
+test "an open table doesn't see later inserts" {
+  create("media", layout)
+  insert_titles(["a".repeat(50), "b".repeat(20)])
+  media = open("media")
+  insert_titles(["c".repeat(20), "d".repeat(50)])
+  expect titles_in(media) == ["a".repeat(50), "b".repeat(20)]
+}
+
+test "an insert that fails leaves no rows" {
+  create("media", layout)
+  expect insert_titles(["a".repeat(54), "b", "c".repeat(55)]) fails :row_too_large(57, 56)
+  insert_titles(["d"])
+  expect titles_in(open("media")) == ["d"]
+}
+
+test "a table is created once, before it's used" {
+  expect open("media") fails :no_table
+  expect begin_insert("media") fails :no_table
+  create("media", layout)
+  expect create("media", layout) fails :table_exists
+}
+
+test "rows that have lost their catalog aren't written over" {
+  create("media", layout)
+  insert_titles(["a".repeat(50), "b".repeat(50)])
+  io.remove("media/catalog.pace")
+  expect create("media", layout) fails :table_exists
+}
+
+test "a file that's cut short is refused" {
+  create("media", layout)
+  insert_titles(["a".repeat(50), "b".repeat(50)])
+  path: Path = "media/{each("rows.pace", "catalog.pace")}"
+  io.save(path, io.read(path)[..each(0, 7, 8, 63)])
+  expect open("media") fails Damaged { .. }
+}

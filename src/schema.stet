@@ -15,7 +15,7 @@ pub type Row = List<u8>
 pub data BadValue { column: Text, text: Text }
 
 BadValue is Shown {
-  fn text(self) -> LogLine { "{@column} holds 64-bit integers, and {@text} isn't one" }
+  fn text(self) -> LogLine { "expected a 64-bit integer for {@column}, and found {@text}" }
 }
 
 // Reads a column's description, such as `taken:int`.

@@ -1,0 +1,54 @@
+// The ways to find the rows whose cell in one column is in a range.
+import ./pages { Damaged, Head, Meter }
+import ./schema { Range }
+import ./storage { Place, Table }
+
+pub data Query { column: Size, range: Range, limit: Size? = none }
+
+// What a scan has done.
+pub data Work { rows: Size = 0, table_reads: Meter = Meter {} }
+
+// This ends a scan that has reached its limit.
+data Enough {}
+
+// Reads the pages in `first..end`, and visits each matching row with its key.
+fn each_match<E>(
+  source: Table,
+  query: Query,
+  first: Size,
+  end: Size,
+  edit head: Head,
+  edit meter: Meter,
+  visit: fn([u8], Place, [u8]) fails E,
+) {
+  source.read_pages(first, end, edit head, edit meter, (place, row) => {
+    key = schema.cell_at(row, query.column) else fail Damaged { what: "a row of page {place.page}" }
+    if query.range.has(key) { visit(key, place, row) }
+  })
+}
+
+fn table_scan<E>(source: Table, query: Query, edit work: Work, emit: fn([u8]) fails E) {
+  var head = Head.new()
+  each_match(
+    source,
+    query,
+    0,
+    source.page_count(),
+    edit head,
+    edit work.table_reads,
+    (_, _, row) => { emit(row) },
+  )
+}
+
+// Passes each matching row to `emit`, up to the query's limit.
+pub fn run<E>(source: Table, query: Query, emit: fn([u8]) fails E) -> Work {
+  var work = Work {}, rows: Size = 0
+  if query.limit == 0 { return work }
+  table_scan(source, query, edit work, row => {
+    emit(row)
+    rows += 1
+    if query.limit == rows { fail Enough {} }
+  }) catch Enough(_) {}
+
+  Work { ..work, rows }
+}

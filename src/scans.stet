@@ -1,7 +1,8 @@
 // The ways to find the rows whose cell in one column is in a range.
+import ./entries { Place }
 import ./pages { Damaged, Head, Meter }
 import ./schema { Range }
-import ./storage { Place, Table }
+import ./storage { Table }
 
 pub data Query { column: Size, range: Range, limit: Size? = none }
 

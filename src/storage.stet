@@ -10,6 +10,7 @@ import bytes { Bytes }
 import cursor
 import file_changes
 import io
+import ./entries { Place }
 import ./pages { Damaged, Head, Meter, PageSize }
 import ./schema { Column }
 
@@ -26,9 +27,6 @@ pub data Catalog {
 }
 
 Catalog is Bytes { is_saved = true }
-
-// Where a row is stored. A row that was inserted later has a greater place.
-pub data Place { page: Size, slot: Size }
 
 pub type Refusal = no_table | table_exists | row_too_large(size: Size, room: Size)
 

@@ -3,10 +3,13 @@ import cli
 import csv
 import io
 import ./csv_input
+import ./holding { Space }
 import ./pages { Damaged, PageSize }
 import ./scans { Query }
 import ./schema { Column, Range }
 import ./storage { Layout, Table }
+
+const default_memory = 16 << 20
 
 // Keeps tables in files, and scans them at a pace that follows the matches. TABLE is a folder.
 type Command =
@@ -22,16 +25,18 @@ data Create {
 }
 
 data Scan {
-  from: Text?,   // the least value that matches
-  to: Text?,     // the greatest value that matches
-  limit: Size?,  // stop after this many rows
+  from: Text?,                    // the least value that matches
+  to: Text?,                      // the greatest value that matches
+  sorted: Bool,                   // return the rows in the column's order
+  limit: Size?,                   // stop after this many rows
+  memory: Size = default_memory,  // the bytes for held rows, beyond which they spill to $TMPDIR
 }
 
 Command is cli.Cli
 Create is cli.Cli { page_size as "--page-size BYTES" }
 
 Scan is cli.Cli {
-  from as "--from VALUE", to as "--to VALUE", limit as "--limit ROWS"
+  from as "--from VALUE", to as "--to VALUE", limit as "--limit ROWS", memory as "--memory BYTES"
 }
 
 // A command line that parses, but doesn't make sense.
@@ -77,8 +82,10 @@ fn query_of(source: Table, name: Str, options: Scan) -> Query {
     to: options.to.map(text => source.columns()[column].cell_of(text)),
   }
 
-  Query { column, range, limit: options.limit }
+  Query { column, range, is_sorted: options.sorted, limit: options.limit }
 }
+
+fn space_of(memory: Size) -> Space { Space { memory, spill_folder: io.temp_folder() } }
 
 fn csv_line(cells: [Text]) -> Text {
   var line = ""
@@ -91,7 +98,7 @@ fn scan(folder: Path, column: Str, options: Scan) {
   query = query_of(source, column, options)
   io.with_stdout(print => {
     print(csv_line(source.columns().map(each_column => each_column.name)))
-    _ = scans.run(source, query, row => {
+    _ = scans.run(source, query, space_of(options.memory), row => {
       print(csv_line(schema.decode_row(source.columns(), row) else fail Damaged { what: "a row" }))
     })
   })

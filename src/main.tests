@@ -48,6 +48,14 @@ test "a scan prints the rows in a range" with scenarios {
   })
 }
 
+test "sorted rows are in order of their keys, and then of their inserts" with scenarios {
+  with_media(() => {
+    expect ids_of("scan media year --sorted") == "5 2 4 1 6 3"
+    expect ids_of("scan media year --sorted --memory 0") == "5 2 4 1 6 3"
+    expect ids_of("scan media title --sorted --limit 3") == "2 4 1"
+  })
+}
+
 test "an insert takes its columns in any order, and any CSV" with scenarios {
   with_media(() => {
     input = "\u{feff}year,id,title\r\n\r\n1999,7,\"two\r\nlines\"\r\n2000,8,"

@@ -1,13 +1,14 @@
 // The ways to find the rows whose cell in one column is in a range.
-import ./entries { Place }
+import ./entries { Entry, Place }
+import ./holding { Held, Holding, Space }
 import ./pages { Damaged, Head, Meter }
 import ./schema { Range }
 import ./storage { Table }
 
-pub data Query { column: Size, range: Range, limit: Size? = none }
+pub data Query { column: Size, range: Range, is_sorted: Bool = false, limit: Size? = none }
 
 // What a scan has done.
-pub data Work { rows: Size = 0, table_reads: Meter = Meter {} }
+pub data Work { rows: Size = 0, table_reads: Meter = Meter {}, spill_traffic: Meter = Meter {} }
 
 // This ends a scan that has reached its limit.
 data Enough {}
@@ -28,24 +29,32 @@ fn each_match<E>(
   })
 }
 
-fn table_scan<E>(source: Table, query: Query, edit work: Work, emit: fn([u8]) fails E) {
-  var head = Head.new()
-  each_match(
-    source,
-    query,
-    0,
-    source.page_count(),
-    edit head,
-    edit work.table_reads,
-    (_, _, row) => { emit(row) },
-  )
+// Reads the whole table from its start. Sorted output has to wait until it has all been read.
+fn table_scan<E>(
+  source: Table,
+  query: Query,
+  space: Space,
+  edit work: Work,
+  emit: fn([u8]) fails E,
+) {
+  var head = Head.new(), held_rows = Holding(space, source.page_size())
+  end = source.page_count()
+  each_match(source, query, 0, end, edit head, edit work.table_reads, (key, place, row) => {
+    if query.is_sorted {
+      held_rows.push(Held { entry: Entry { key, place }, row }, edit work.spill_traffic)
+    } else {
+      emit(row)
+    }
+  })
+
+  while held_rows.pop(edit work.spill_traffic) is some(held) { emit(held.row) }
 }
 
 // Passes each matching row to `emit`, up to the query's limit.
-pub fn run<E>(source: Table, query: Query, emit: fn([u8]) fails E) -> Work {
+pub fn run<E>(source: Table, query: Query, space: Space, emit: fn([u8]) fails E) -> Work {
   var work = Work {}, rows: Size = 0
   if query.limit == 0 { return work }
-  table_scan(source, query, edit work, row => {
+  table_scan(source, query, space, edit work, row => {
     emit(row)
     rows += 1
     if query.limit == rows { fail Enough {} }

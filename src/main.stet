@@ -21,6 +21,7 @@ type Command =
 type Columns = List<Text> where it.size > 0
 
 data Create {
+  index: List<Text>,           // keep an index on this column
   page_size: PageSize = 8192,  // the bytes in a page, which a row has to fit in
 }
 
@@ -33,7 +34,7 @@ data Scan {
 }
 
 Command is cli.Cli
-Create is cli.Cli { page_size as "--page-size BYTES" }
+Create is cli.Cli { index as "--index COLUMN", page_size as "--page-size BYTES" }
 
 Scan is cli.Cli {
   from as "--from VALUE", to as "--to VALUE", limit as "--limit ROWS", memory as "--memory BYTES"
@@ -64,12 +65,14 @@ fn create(folder: Path, descriptions: [Text], options: Create) {
     columns.push(column)
   }
 
-  storage.create(folder, Layout { columns, page_size: options.page_size })
+  var indexed = List<Size>()
+  for name in options.index { indexed.push_unique(position_of(name, columns)) }
+  storage.create(folder, Layout { columns, indexed, page_size: options.page_size })
 }
 
 fn insert(folder: Path, file: Path?) {
   input = io.reader_or_stdin(file)
-  var pending = storage.begin_insert(folder)
+  var pending = storage.begin_insert(folder, space_of(default_memory))
   count = csv_input.add_rows(input, edit pending)
   pending.commit()
   Console.print("inserted {count.with_noun("row", "rows")}")

@@ -30,7 +30,8 @@ fn refusal(exit_code: u8, message: Str) -> CommandResult {
 // Runs a test's commands on a machine that has a table with two rows on each of three pages.
 fn with_media(scene: fn()) {
   scenarios.run(main, autostart: false, files: [("media.csv", media_csv)], () => {
-    expect output_of("create media id:int title:text year:int --page-size 80") == ""
+    indexes = "--index id --index title --index year"
+    expect output_of("create media id:int title:text year:int {indexes} --page-size 80") == ""
     expect output_of("insert media media.csv") == "inserted 6 rows\n"
     scene()
   })
@@ -90,6 +91,7 @@ test "a command that makes no sense is refused" with scenarios {
     expect run_command("create places id")
       == refusal(2, "expected NAME:int or NAME:text, and found id")
     expect run_command("create places a:int a:text") == refusal(2, "the column a is named twice")
+    expect run_command("create places a:int --index b") == refusal(2, "the table has no column b")
     expect run_command("scan media size") == refusal(2, "the table has no column size")
     expect run_command("scan media id --to x")
       == refusal(2, "expected a 64-bit integer for id, and found x")

@@ -1,8 +1,8 @@
 // A table on disk. It's a folder with two files:
 //
 // - rows.pace has the full pages of rows, in the order that they were inserted. It only grows.
-// - catalog.pace has the rest, and says how many of those pages count. An insert takes effect when
-//   it replaces this file.
+// - catalog.pace has the indexes, and then the catalog, which says how many of those pages count.
+//   An insert takes effect when it replaces this file.
 //
 // Nothing that a catalog counts is ever overwritten, so a reader needs no lock, and sees the table
 // as it was when it was opened.
@@ -10,31 +10,40 @@ import bytes { Bytes }
 import cursor
 import file_changes
 import io
-import ./entries { Place }
+import ./btree { Tree, Walk }
+import ./entries { Entry, Place }
+import ./holding { Held, Holding, Space }
 import ./pages { Damaged, Head, Meter, PageSize }
-import ./schema { Column }
+import ./schema { Column, Range }
 
 const max_read_bytes = 1 << 20
 
 // What's chosen when a table is created.
-pub data Layout { columns: List<Column>, page_size: PageSize }
+pub data Layout { columns: List<Column>, indexed: List<Size>, page_size: PageSize }
+  where indexed.all(column => column < columns.size)
 
 pub data Catalog {
   layout: Layout,
+  trees: List<Tree>,  // one for each indexed column
   row_count: Size = 0,
   full_pages: Size = 0,
   last_page: List<u8> = [],  // It still has room, so it's kept here, where changing it is atomic.
-}
+} where trees.size == layout.indexed.size
 
 Catalog is Bytes { is_saved = true }
 
-pub type Refusal = no_table | table_exists | row_too_large(size: Size, room: Size)
+pub type Refusal =
+  | no_table
+  | table_exists
+  | no_index(column: Text)
+  | row_too_large(size: Size, room: Size)
 
 Refusal is Shown {
   fn text(self) -> LogLine {
     match self {
       :no_table => "there's no table in that folder"
       :table_exists => "there's already a table in that folder"
+      :no_index(column) => "the column {column} has no index"
       :row_too_large(size, room) =>
         "the row takes {size} bytes, and this table's pages hold {room} (see create --page-size)"
     }
@@ -67,10 +76,11 @@ pub fn create(folder: Path, layout: Layout) {
   // Rows that have lost their catalog may still be worth something, so they aren't written over.
   rows_file = io.open_to_write(rows_path(folder))
   if rows_file.size() > 0 { fail Refusal.table_exists }
-  io.save(catalog_path(folder), trailer(Catalog { layout }))
+  trees = List.filled(layout.indexed.size, Tree {})
+  io.save(catalog_path(folder), trailer(Catalog { layout, trees }))
 }
 
-pub type Table { pub readonly catalog: Catalog, rows_file: io.File }
+pub type Table { pub readonly catalog: Catalog, catalog_file: io.File, rows_file: io.File }
 
 pub fn open(folder: Path) -> Table {
   catalog_file = io.open(catalog_path(folder)) catch io.Error { reason: :missing, .. } {
@@ -81,12 +91,18 @@ pub fn open(folder: Path) -> Table {
   rows_file = io.open(rows_path(folder))
   stored_pages = rows_file.size() / catalog.layout.page_size
   if stored_pages < catalog.full_pages { fail pages.damaged_page(rows_file, stored_pages) }
-  Table { catalog, rows_file }
+  Table { catalog, catalog_file, rows_file }
 }
 
 pub fn Table.columns(self) -> [Column] { @catalog.layout.columns }
 pub fn Table.page_size(self) -> PageSize { @catalog.layout.page_size }
 pub fn Table.page_count(self) -> Size { @catalog.full_pages + Int(@catalog.last_page.size > 0) }
+
+// Starts a walk through this column's index.
+pub fn Table.walk(self, column: Size, range: Range, edit meter: Meter) -> Walk {
+  at = @catalog.layout.indexed.find(column) else fail Refusal.no_index(@columns()[column].name)
+  @catalog.trees[at].walk(@catalog_file, @page_size(), range, edit meter)
+}
 
 fn each_row_on<E>(page: Size, contents: [u8], visit: fn(Place, [u8]) fails E) {
   var rows = cursor.new(contents), slot: Size = 0
@@ -134,11 +150,15 @@ pub type Insert {
   folder: Path,
   lock: io.Lock,
   rows_file: io.File,
-  catalog: Catalog,  // as it will be after the commit
+  before: Table,
+  catalog: Catalog,  // as it will be after the commit, apart from its trees
+  next_slot: Size,
+  new_entries: List<Holding>,  // for each index
+  spill_traffic: Meter = Meter {},
 }
 
 // Waits until no other insert is under way.
-pub fn begin_insert(folder: Path) -> Insert {
+pub fn begin_insert(folder: Path, space: Space) -> Insert {
   lock = io.lock("{folder}/") catch io.Error { reason: :missing, .. } { fail Refusal.no_table }
   before = open(folder)
 
@@ -147,7 +167,11 @@ pub fn begin_insert(folder: Path) -> Insert {
   rows_file = io.open_to_write(rows_path(folder), create: false)
   rows_file.resize(before.catalog.full_pages * before.page_size())
 
-  Insert { folder, lock, rows_file, catalog: before.catalog }
+  catalog = copy before.catalog
+  var next_slot: Size = 0
+  each_row_on(catalog.full_pages, catalog.last_page, (_, _) => { next_slot += 1 })
+  new_entries = catalog.trees.map(_ => Holding(space, catalog.layout.page_size))
+  Insert { folder, lock, rows_file, before, catalog, next_slot, new_entries }
 }
 
 pub fn Insert.columns(self) -> [Column] { @catalog.layout.columns }
@@ -166,13 +190,50 @@ pub fn Insert.add(edit self, texts: [Text]) {
     @rows_file.write_at(page * page_size, pages.padded_block(page, @catalog.last_page, page_size))
     @catalog.full_pages += 1
     @catalog.last_page.clear()
+    @next_slot = 0
+  }
+
+  place = Place { page: @catalog.full_pages, slot: @next_slot }
+  for at, column in @catalog.layout.indexed {
+    key = schema.cell_at(row, column) else panic("a new row has a cell for each column")
+    @new_entries[at].push(Held { entry: Entry { key, place }, row: [] }, edit @spill_traffic)
   }
 
   @catalog.last_page.extend(stored)
   @catalog.row_count += 1
+  @next_slot += 1
+}
+
+// Writes an index again, with the new entries merged into the old ones.
+fn Insert.write_index(
+  edit self,
+  at: Size,
+  edit next_page: Size,
+  write: fn([u8]) fails io.Error,
+) -> Tree {
+  var reads = Meter {}
+  var walk = @before.walk(@catalog.layout.indexed[at], Range {}, edit reads)
+  var earlier = walk.next(edit reads), added = @new_entries[at].pop(edit @spill_traffic)
+  btree.write_tree(@catalog.layout.page_size, edit next_page, () => {
+    if added is some(held) and not (earlier is some(entry) and entry < held.entry) {
+      replace(edit added, @new_entries[at].pop(edit @spill_traffic))?.entry
+    } else {
+      replace(edit earlier, walk.next(edit reads))
+    }
+  }, write)
 }
 
 pub fn Insert.commit(take self) {
+  // The rows are durable before there's a catalog that counts them.
+  claim before io.save_with(_, _, _) { io.File.sync returned _ }
+
   @rows_file.sync()
-  io.save(catalog_path(@folder), trailer(@catalog))
+  io.save_with(catalog_path(@folder), write => {
+    var next_page: Size = 0
+    for at in 0..@catalog.trees.size {
+      @catalog.trees[at] = @write_index(at, edit next_page, write)
+    }
+
+    write(trailer(@catalog))
+  })
 }

@@ -1,16 +1,24 @@
 import io
 import system { FakeDisk }
+import ./entries { Entry }
+import ./holding { Space }
 import ./pages { Damaged, Head, Meter }
-import ./schema { Column }
+import ./schema { Column, Range }
 
 with Fs, Disk, FileInfo, FileControl = FakeDisk.new()
 
-const layout = Layout { columns: [Column { name: "title", kind: :text }], page_size: 64 }
+const layout = Layout {
+  columns: [Column { name: "title", kind: :text }],
+  indexed: [0],
+  page_size: 64,
+}
 
 type TitleSize = Int where 0 <= it <= 54
 
+fn space() -> Space { Space { memory: 500, spill_folder: "media" } }
+
 fn insert_titles(titles: [Text]) {
-  var insert = begin_insert("media")
+  var insert = begin_insert("media", space())
   for title in titles { insert.add([title]) }
   insert.commit()
 }
@@ -25,7 +33,7 @@ fn titles_in(media: Table) -> List<Text> {
   titles
 }
 
-test "rows come back in the order that they were inserted" (batches: List<List<TitleSize>>) {
+test "inserts keep their rows in order, and index each one" (batches: List<List<TitleSize>>) {
   create("media", layout)
   var expected = List<Text>()
   for sizes in batches {
@@ -37,6 +45,16 @@ test "rows come back in the order that they were inserted" (batches: List<List<T
   media = open("media")
   expect titles_in(media) == expected
   expect media.catalog.row_count == expected.size
+
+  // The index has an entry for each row, with that row's key and place.
+  var entries = List<Entry>(), head = Head.new(), meter = Meter {}
+  media.read_pages(0, media.page_count(), edit head, edit meter, (place, _) => {
+    entries.push(Entry { key: expected[entries.size].bytes, place })
+  })
+
+  var walk = media.walk(0, Range {}, edit meter)
+  for entry in entries.sorted() { expect walk.next(edit meter) == entry }
+  expect walk.next(edit meter) is none
 }
 
 test "small inserts share a page" {
@@ -62,7 +80,7 @@ test "an insert that fails leaves no rows" {
 
 test "a table is created once, before it's used" {
   expect open("media") fails :no_table
-  expect begin_insert("media") fails :no_table
+  expect begin_insert("media", space()) fails :no_table
   create("media", layout)
   expect create("media", layout) fails :table_exists
 }

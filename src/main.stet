@@ -5,7 +5,7 @@ import io
 import ./csv_input
 import ./holding { Space }
 import ./pages { Damaged, PageSize }
-import ./scans { Query }
+import ./scans { Method, Query }
 import ./schema { Column, Range }
 import ./storage { Layout, Table }
 
@@ -26,6 +26,7 @@ data Create {
 }
 
 data Scan {
+  method: Method = :index,        // how to find the rows
   from: Text?,                    // the least value that matches
   to: Text?,                      // the greatest value that matches
   sorted: Bool,                   // return the rows in the column's order
@@ -37,7 +38,11 @@ Command is cli.Cli
 Create is cli.Cli { index as "--index COLUMN", page_size as "--page-size BYTES" }
 
 Scan is cli.Cli {
-  from as "--from VALUE", to as "--to VALUE", limit as "--limit ROWS", memory as "--memory BYTES"
+  method as "--method",
+  from as "--from VALUE",
+  to as "--to VALUE",
+  limit as "--limit ROWS",
+  memory as "--memory BYTES"
 }
 
 // A command line that parses, but doesn't make sense.
@@ -99,9 +104,12 @@ fn csv_line(cells: [Text]) -> Text {
 fn scan(folder: Path, column: Str, options: Scan) {
   source = storage.open(folder)
   query = query_of(source, column, options)
+
+  // It fails before the header.
+  if options.method is not :table { _ = source.tree_of(query.column) }
   io.with_stdout(print => {
     print(csv_line(source.columns().map(each_column => each_column.name)))
-    _ = scans.run(source, query, space_of(options.memory), row => {
+    _ = scans.run(options.method, source, query, space_of(options.memory), row => {
       print(csv_line(schema.decode_row(source.columns(), row) else fail Damaged { what: "a row" }))
     })
   })

@@ -37,23 +37,37 @@ fn with_media(scene: fn()) {
   })
 }
 
+// Without --sorted the rows may come in any order, so this sorts their ids.
+fn id_set_of(arguments: Str) -> Text { ids_of(arguments).words().list().sorted().join(" ") }
+
 test "a scan prints the rows in a range" with scenarios {
+  scan = "scan media --method {each(scans.Method.all).name}"
   with_media(() => {
-    expect output_of("scan media id") == media_csv
-    expect ids_of("scan media year --from 2019 --to 2021") == "1 2 4 6"
-    expect ids_of("scan media year --to -1") == "5"
-    expect ids_of("scan media title --from L") == "3 5 6"
-    expect ids_of("scan media year --from 2021 --to 2019") == ""
-    expect ids_of("scan media id --limit 2") == "1 2"
-    expect ids_of("scan media id --limit 0") == ""
+    expect output_of("{scan} id") == media_csv
+    expect id_set_of("{scan} year --from 2019 --to 2021") == "1 2 4 6"
+    expect id_set_of("{scan} year --to -1") == "5"
+    expect id_set_of("{scan} title --from L") == "3 5 6"
+    expect ids_of("{scan} year --from 2021 --to 2019") == ""
+    expect ids_of("{scan} id --limit 2") == "1 2"
+    expect ids_of("{scan} id --limit 0") == ""
   })
 }
 
 test "sorted rows are in order of their keys, and then of their inserts" with scenarios {
+  scan = "scan media --method {each(scans.Method.all).name}"
   with_media(() => {
-    expect ids_of("scan media year --sorted") == "5 2 4 1 6 3"
-    expect ids_of("scan media year --sorted --memory 0") == "5 2 4 1 6 3"
-    expect ids_of("scan media title --sorted --limit 3") == "2 4 1"
+    expect ids_of("{scan} year --sorted") == "5 2 4 1 6 3"
+    expect ids_of("{scan} year --sorted --memory 0") == "5 2 4 1 6 3"
+    expect ids_of("{scan} title --sorted --limit 3") == "2 4 1"
+  })
+}
+
+test "only a table scan works without an index" with scenarios {
+  with_media(() => {
+    _ = output_of("create places name:text")
+    _ = output_of("insert places", "name\nOslo\nLima\n")
+    expect output_of("scan places name --method table") == "name\nOslo\nLima\n"
+    expect run_command("scan places name") == refusal(1, "the column name has no index")
   })
 }
 

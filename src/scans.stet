@@ -5,10 +5,17 @@ import ./pages { Damaged, Head, Meter }
 import ./schema { Range }
 import ./storage { Table }
 
+pub type Method = index | table
+
 pub data Query { column: Size, range: Range, is_sorted: Bool = false, limit: Size? = none }
 
 // What a scan has done.
-pub data Work { rows: Size = 0, table_reads: Meter = Meter {}, spill_traffic: Meter = Meter {} }
+pub data Work {
+  rows: Size = 0,
+  index_reads: Meter = Meter {},
+  table_reads: Meter = Meter {},
+  spill_traffic: Meter = Meter {},
+}
 
 // This ends a scan that has reached its limit.
 data Enough {}
@@ -28,6 +35,9 @@ fn each_match<E>(
     if query.range.has(key) { visit(key, place, row) }
   })
 }
+
+// The index has an entry that the table's rows don't bear out.
+fn stray(entry: Entry) -> Damaged { Damaged { what: "the index of page {entry.place.page}" } }
 
 // Reads the whole table from its start. Sorted output has to wait until it has all been read.
 fn table_scan<E>(
@@ -50,15 +60,60 @@ fn table_scan<E>(
   while held_rows.pop(edit work.spill_traffic) is some(held) { emit(held.row) }
 }
 
+// Fetches the row of each index entry in turn. It only keeps the page that it's on.
+fn index_scan<E>(source: Table, query: Query, edit work: Work, emit: fn([u8]) fails E) {
+  var walk = source.walk(query.column, query.range, edit work.index_reads)
+  var head = Head.new(), current_page: Size? = none, rows = List<List<u8>>()
+  while walk.next(edit work.index_reads) is some(entry) {
+    page = entry.place.page
+    if page >= source.page_count() { fail stray(entry) }
+    if current_page != page {
+      rows.clear()
+      source.read_pages(
+        page,
+        page + 1,
+        edit head,
+        edit work.table_reads,
+        (_, row) => rows.push(row),
+      )
+      current_page = page
+    }
+
+    row = rows.get(entry.place.slot) else fail stray(entry)
+    if schema.cell_at(row, query.column) != entry.key { fail stray(entry) }
+    emit(row)
+  }
+}
+
 // Passes each matching row to `emit`, up to the query's limit.
-pub fn run<E>(source: Table, query: Query, space: Space, emit: fn([u8]) fails E) -> Work {
+pub fn run<E>(
+  method: Method,
+  source: Table,
+  query: Query,
+  space: Space,
+  emit: fn([u8]) fails E,
+) -> Work {
   var work = Work {}, rows: Size = 0
   if query.limit == 0 { return work }
-  table_scan(source, query, space, edit work, row => {
+  scan(method, source, query, space, edit work, row => {
     emit(row)
     rows += 1
     if query.limit == rows { fail Enough {} }
   }) catch Enough(_) {}
 
   Work { ..work, rows }
+}
+
+fn scan<E>(
+  method: Method,
+  source: Table,
+  query: Query,
+  space: Space,
+  edit work: Work,
+  emit: fn([u8]) fails E,
+) {
+  match method {
+    :index => index_scan(source, query, edit work, emit)
+    :table => table_scan(source, query, space, edit work, emit)
+  }
 }

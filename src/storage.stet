@@ -98,10 +98,15 @@ pub fn Table.columns(self) -> [Column] { @catalog.layout.columns }
 pub fn Table.page_size(self) -> PageSize { @catalog.layout.page_size }
 pub fn Table.page_count(self) -> Size { @catalog.full_pages + Int(@catalog.last_page.size > 0) }
 
+// Fails if the column has no index.
+pub fn Table.tree_of(self, column: Size) -> Tree {
+  at = @catalog.layout.indexed.find(column) else fail Refusal.no_index(@columns()[column].name)
+  @catalog.trees[at]
+}
+
 // Starts a walk through this column's index.
 pub fn Table.walk(self, column: Size, range: Range, edit meter: Meter) -> Walk {
-  at = @catalog.layout.indexed.find(column) else fail Refusal.no_index(@columns()[column].name)
-  @catalog.trees[at].walk(@catalog_file, @page_size(), range, edit meter)
+  @tree_of(column).walk(@catalog_file, @page_size(), range, edit meter)
 }
 
 fn each_row_on<E>(page: Size, contents: [u8], visit: fn(Place, [u8]) fails E) {

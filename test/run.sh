@@ -19,7 +19,7 @@ expect_text() {
 }
 
 printf 'id,name\n1,Oslo\n2,Lima\n3,Pune\n' > places.csv
-expect_exit 0 "$PROGRAM" create db/places id:int name:text
+expect_exit 0 "$PROGRAM" create db/places id:int name:text --index id
 expect_exit 0 "$PROGRAM" insert db/places places.csv
 expect_exit 0 "$PROGRAM" scan db/places id
 diff places.csv out

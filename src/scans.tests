@@ -1,0 +1,101 @@
+import random
+import system { FakeDisk }
+import ./holding { Space }
+import ./schema { Column, Range }
+import ./storage { Layout, Table }
+
+with Fs, Disk, FileInfo, FileControl = FakeDisk.new()
+
+const key_column = Column { name: "key", kind: :int }
+const columns: List<Column> = [Column { name: "id", kind: :text }, key_column]
+
+type Key = Int where -5 <= it <= 5
+type Memory = Int where 0 <= it <= 2000
+
+fn space_of(memory: Size) -> Space { Space { memory, spill_folder: "table" } }
+
+// Makes a table with four rows on each page. A row's id is its position.
+fn table_of(keys: [Int]) -> Table {
+  storage.create("table", Layout { columns, indexed: [1], page_size: 72 })
+  var insert = storage.begin_insert("table", space_of(1 << 20))
+  for id, key in keys { insert.add([id.zero_pad(5), "{key}"]) }
+  insert.commit()
+  storage.open("table")
+}
+
+fn query_of(from: Int?, to: Int?, is_sorted: Bool = false) -> Query {
+  range = Range {
+    from: from.map(key => key_column.cell_of("{key}")),
+    to: to.map(key => key_column.cell_of("{key}")),
+  }
+
+  Query { column: 1, range, is_sorted }
+}
+
+fn scanned(method: Method, source: Table, query: Query, memory: Size) -> (List<Int>, Work) {
+  var ids = List<Int>()
+  work = run(method, source, query, space_of(memory), row => {
+    cells = schema.decode_row(columns, row) else panic("it's a row")
+    ids.push(cells[0].to_int() else panic("it's an id"))
+  })
+
+  (ids, work)
+}
+
+// The model: the ids of the rows that match, in index order.
+fn expected_ids(keys: [Int], from: Int?, to: Int?) -> List<Int> {
+  List
+    .filled_by(keys.size, id => id)
+    .filter(id => (from else keys[id]) <= keys[id] <= (to else keys[id]))
+    .sorted_by(id => (keys[id], id))
+}
+
+fn check_every_method(keys: [Int], from: Int?, to: Int?, memory: Size) {
+  source = table_of(keys)
+  expected = expected_ids(keys, from, to)
+  for method in Method.all {
+    expect scanned(method, source, query_of(from, to, is_sorted: true), memory).0 == expected
+    expect scanned(method, source, query_of(from, to), memory).0.sorted() == expected.sorted()
+  }
+}
+
+test "every method returns each matching row once, in order if asked" (
+  keys: List<Key>,
+  from: Key?,
+  to: Key?,
+  memory: Memory,
+) {
+  check_every_method(keys.map(key => Int(key)), from, to, memory)
+}
+
+// Stretches of rows, each with its own share of keys from 0 to 9 among keys that are larger.
+fn patchy_keys(seed: Int, stretches: Size) -> List<Int> {
+  var rng = random.new(seed), keys = List<Int>()
+  for _ in 0..stretches {
+    spread = [10, 40, 400, 4000][rng.below(4)]
+    for _ in 0..rng.below(200) { keys.push(rng.below(spread)) }
+  }
+
+  keys
+}
+
+test "the same goes for longer tables with dense and sparse stretches" {
+  check_every_method(patchy_keys(each(0..8), 8), 0, 9, each(300, 1 << 20))
+}
+
+test "a limit gives the first rows" (keys: List<Key>, limit: u8, method: Method) {
+  numbers = keys.map(key => Int(key))
+  query = Query { ..query_of(0, none, is_sorted: true), limit: Int(limit) }
+  (ids, work) = scanned(method, table_of(numbers), query, 500)
+  expect ids == expected_ids(numbers, 0, none).first_items(limit)
+  expect work.rows == ids.size
+}
+
+test "the plain scans cost what they should" {
+  // Each of the ten pages has the keys 0, 1, 2 and 3.
+  source = table_of(List.filled_by(40, id => id % 4))
+  by_table = scanned(:table, source, query_of(0, 2), 0).1
+  expect by_table == Work { rows: 30, table_reads: pages.Meter { pages: 10, seeks: 1 } }
+  by_index = scanned(:index, source, query_of(0, 2), 0).1
+  expect by_index.table_reads == pages.Meter { pages: 30, seeks: 3 }
+}

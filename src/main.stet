@@ -26,7 +26,7 @@ data Create {
 }
 
 data Scan {
-  method: Method = :index,        // how to find the rows
+  method: Method = :smooth,       // how to find the rows
   from: Text?,                    // the least value that matches
   to: Text?,                      // the greatest value that matches
   sorted: Bool,                   // return the rows in the column's order

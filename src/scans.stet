@@ -3,9 +3,10 @@ import ./entries { Entry, Place }
 import ./holding { Held, Holding, Space }
 import ./pages { Damaged, Head, Meter }
 import ./schema { Range }
+import ./smooth { Stride }
 import ./storage { Table }
 
-pub type Method = index | table
+pub type Method = smooth | index | table
 
 pub data Query { column: Size, range: Range, is_sorted: Bool = false, limit: Size? = none }
 
@@ -15,13 +16,14 @@ pub data Work {
   index_reads: Meter = Meter {},
   table_reads: Meter = Meter {},
   spill_traffic: Meter = Meter {},
+  strides: List<Stride> = [],  // Only the smooth scan has any.
 }
 
 // This ends a scan that has reached its limit.
 data Enough {}
 
 // Reads the pages in `first..end`, and visits each matching row with its key.
-fn each_match<E>(
+pub fn each_match<E>(
   source: Table,
   query: Query,
   first: Size,
@@ -37,7 +39,7 @@ fn each_match<E>(
 }
 
 // The index has an entry that the table's rows don't bear out.
-fn stray(entry: Entry) -> Damaged { Damaged { what: "the index of page {entry.place.page}" } }
+pub fn stray(entry: Entry) -> Damaged { Damaged { what: "the index of page {entry.place.page}" } }
 
 // Reads the whole table from its start. Sorted output has to wait until it has all been read.
 fn table_scan<E>(
@@ -113,6 +115,7 @@ fn scan<E>(
   emit: fn([u8]) fails E,
 ) {
   match method {
+    :smooth => smooth.scan(source, query, space, edit work, emit)
     :index => index_scan(source, query, edit work, emit)
     :table => table_scan(source, query, space, edit work, emit)
   }

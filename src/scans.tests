@@ -1,3 +1,4 @@
+import io
 import random
 import system { FakeDisk }
 import ./holding { Space }
@@ -98,4 +99,40 @@ test "the plain scans cost what they should" {
   expect by_table == Work { rows: 30, table_reads: pages.Meter { pages: 10, seeks: 1 } }
   by_index = scanned(:index, source, query_of(0, 2), 0).1
   expect by_index.table_reads == pages.Meter { pages: 30, seeks: 3 }
+}
+
+fn run_lengths(keys: [Int], from: Int?, to: Int?) -> List<Int> {
+  work = scanned(:smooth, table_of(keys), query_of(from, to), 0).1
+  work.strides.map(stride => Int(stride.run_length))
+}
+
+test "sparse matches are looked up a page at a time" {
+  keys = List.filled_by(800, id => id % 80)
+  expect run_lengths(keys, 0, 0) == [1; 10]
+}
+
+test "dense matches widen the runs, whichever way the index goes through the table" {
+  direction = each(1, -1)
+  expect run_lengths(List.filled_by(4 * 63, id => id * direction), none, none)
+    == [1, 2, 4, 8, 16, 32]
+}
+
+test "one match on every page is dense too" {
+  expect run_lengths(List.filled_by(4 * 32, id => id % 4), 0, 0) == [1, 1, 2, 4, 8, 16]
+}
+
+test "the runs narrow again when the matches thin out" {
+  keys = List.filled_by(4 * 300, id => if id < 4 * 15 or id % (4 * 40) == 0 { 0 } else { 1 })
+  expect run_lengths(keys, 0, 0) == [1, 2, 4, 8, 16, 8, 4, 2, 1, 1, 1]
+}
+
+test "the runs don't depend on sorting, on memory, or on the rows that don't match" {
+  keys = patchy_keys(each(0..4), 6)
+  source = table_of(keys)
+  strides = scanned(:smooth, source, query_of(0, 9), 1 << 20).1.strides
+  expect scanned(:smooth, source, query_of(0, 9, is_sorted: true), 300).1.strides == strides
+
+  io.remove_tree("table")
+  others_changed = table_of(keys.map(key => if key > 9 { -key } else { key }))
+  expect scanned(:smooth, others_changed, query_of(0, 9), 0).1.strides == strides
 }

@@ -99,3 +99,21 @@ test "a file that's cut short is refused" {
   io.save(path, io.read(path)[..each(0, 7, 8, 63)])
   expect open("media") fails Damaged { .. }
 }
+
+test "reading some pages asks the disk for just those" {
+  create("media", layout)
+  insert_titles(List.filled(7, "a".repeat(50)))
+  media = open("media")
+  first = each(0..6)
+  end = each(first + 1..=7)
+
+  var head = Head.new(), meter = Meter {}, visited = List<Int>()
+  calls_before = Disk.read_at.calls.size
+  media.read_pages(first, end, edit head, edit meter, (place, _) => visited.push(place.page))
+  expect visited == List.filled_by(end - first, at => first + at)
+
+  // The seventh page isn't full, so it came with the catalog.
+  expect Disk.read_at.calls.size == calls_before + 1
+  call = Disk.read_at.calls[calls_before]
+  expect call.args.at == 64 * first and call.result == :ok(64 * (min(end, 6) - first))
+}

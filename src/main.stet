@@ -5,6 +5,7 @@ import io
 import ./csv_input
 import ./holding { Space }
 import ./pages { Damaged, PageSize }
+import ./report
 import ./scans { Method, Query }
 import ./schema { Column, Range }
 import ./storage { Layout, Table }
@@ -15,8 +16,11 @@ const default_memory = 16 << 20
 type Command =
   // make a table, with columns such as id:int and title:text
   | create(table: cli.File, columns: Columns, Create)
-  | insert(table: cli.File, file: cli.File?)   // add the rows of a CSV file or of standard input
-  | scan(table: cli.File, column: Text, Scan)  // print the rows whose column is in a range, as CSV
+  | insert(table: cli.File, file: cli.File?)  // add the rows of a CSV file or of standard input
+  // print the rows whose column is in a range, as CSV
+  | scan(table: cli.File, column: Text, Search, Scan)
+  // find those rows by each method, and print the costs
+  | compare(table: cli.File, column: Text, Search, Compare)
 
 type Columns = List<Text> where it.size > 0
 
@@ -25,8 +29,7 @@ data Create {
   page_size: PageSize = 8192,  // the bytes in a page, which a row has to fit in
 }
 
-data Scan {
-  method: Method = :smooth,       // how to find the rows
+data Search {
   from: Text?,                    // the least value that matches
   to: Text?,                      // the greatest value that matches
   sorted: Bool,                   // return the rows in the column's order
@@ -34,16 +37,26 @@ data Scan {
   memory: Size = default_memory,  // the bytes for held rows, beyond which they spill to $TMPDIR
 }
 
+data Scan {
+  method: Method = :smooth,  // how to find the rows
+}
+
+data Compare {
+  seek_cost: SeekCost = 10,  // what a page costs after a seek, where the next page along costs 1
+  runs: Bool,                // also list the smooth scan's runs
+}
+
+type SeekCost = u32 where it >= 1
+
 Command is cli.Cli
 Create is cli.Cli { index as "--index COLUMN", page_size as "--page-size BYTES" }
 
-Scan is cli.Cli {
-  method as "--method",
-  from as "--from VALUE",
-  to as "--to VALUE",
-  limit as "--limit ROWS",
-  memory as "--memory BYTES"
+Search is cli.Cli {
+  from as "--from VALUE", to as "--to VALUE", limit as "--limit ROWS", memory as "--memory BYTES"
 }
+
+Scan is cli.Cli { method as "--method" }
+Compare is cli.Cli { seek_cost as "--seek-cost N" }
 
 // A command line that parses, but doesn't make sense.
 type Mistake = bad_column(Text) | repeated_column(Text) | unknown_column(Text)
@@ -83,14 +96,14 @@ fn insert(folder: Path, file: Path?) {
   Console.print("inserted {count.with_noun("row", "rows")}")
 }
 
-fn query_of(source: Table, name: Str, options: Scan) -> Query {
+fn query_of(source: Table, name: Str, search: Search) -> Query {
   column = position_of(name, source.columns())
   range = Range {
-    from: options.from.map(text => source.columns()[column].cell_of(text)),
-    to: options.to.map(text => source.columns()[column].cell_of(text)),
+    from: search.from.map(text => source.columns()[column].cell_of(text)),
+    to: search.to.map(text => source.columns()[column].cell_of(text)),
   }
 
-  Query { column, range, is_sorted: options.sorted, limit: options.limit }
+  Query { column, range, is_sorted: search.sorted, limit: search.limit }
 }
 
 fn space_of(memory: Size) -> Space { Space { memory, spill_folder: io.temp_folder() } }
@@ -101,25 +114,41 @@ fn csv_line(cells: [Text]) -> Text {
   line
 }
 
-fn scan(folder: Path, column: Str, options: Scan) {
+fn scan(folder: Path, column: Str, search: Search, method: Method) {
   source = storage.open(folder)
-  query = query_of(source, column, options)
+  query = query_of(source, column, search)
 
-  // It fails before the header.
-  if options.method is not :table { _ = source.tree_of(query.column) }
+  // A missing index is refused before the header is printed.
+  if method is not :table { _ = source.tree_of(query.column) }
   io.with_stdout(print => {
     print(csv_line(source.columns().map(each_column => each_column.name)))
-    _ = scans.run(options.method, source, query, space_of(options.memory), row => {
+    _ = scans.run(method, source, query, space_of(search.memory), row => {
       print(csv_line(schema.decode_row(source.columns(), row) else fail Damaged { what: "a row" }))
     })
   })
+}
+
+// The scans share one open table, so they see the same rows even if an insert lands meanwhile.
+fn compare(folder: Path, column: Str, search: Search, options: Compare) {
+  source = storage.open(folder)
+  query = query_of(source, column, search)
+  space = space_of(search.memory)
+  results = Method.all.map(method => (method, scans.run(method, source, query, space, _ => {})))
+
+  var text = report.costs(results, Int(options.seek_cost))
+  if options.runs {
+    text.add("\n{report.strides(results.flat_map(((_, work)) => work.strides))}")
+  }
+
+  io.with_stdout(print => print(text))
 }
 
 fn run(command: Command) {
   match command {
     :create(folder, columns, options) => create(folder.path(), columns, options)
     :insert(folder, file) => insert(folder.path(), file?.path())
-    :scan(folder, column, options) => scan(folder.path(), column, options)
+    :scan(folder, column, search, options) => scan(folder.path(), column, search, options.method)
+    :compare(folder, column, search, options) => compare(folder.path(), column, search, options)
   }
 }
 

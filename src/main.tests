@@ -62,6 +62,23 @@ test "sorted rows are in order of their keys, and then of their inserts" with sc
   })
 }
 
+test "compare prints each method's pages and cost" with scenarios {
+  with_media(() => {
+    expect output_of("compare media year --from 2019 --runs") == """
+      scan    rows  index pages  table pages  spill pages  seeks  cost
+      smooth     5            1            3            0      2    22
+      index      5            1            5            0      5    51
+      table      5            0            3            0      1    12
+
+      run length  first page  pages read  with matches
+               1           0           1             1
+               2           1           2             2
+
+      """
+    expect output_of("compare media year --from 2019 --seek-cost 1").lines()[2].ends_with(" 6")
+  })
+}
+
 test "only a table scan works without an index" with scenarios {
   with_media(() => {
     _ = output_of("create places name:text")

@@ -136,3 +136,12 @@ test "the runs don't depend on sorting, on memory, or on the rows that don't mat
   others_changed = table_of(keys.map(key => if key > 9 { -key } else { key }))
   expect scanned(:smooth, others_changed, query_of(0, 9), 0).1.strides == strides
 }
+
+test "the first screen of a long sorted list costs only its own pages" {
+  // Every row matches, and the five least are far apart.
+  keys = List.filled_by(800, id => id % 160)
+  query = Query { ..query_of(none, none, is_sorted: true), limit: 5 }
+  (ids, work) = scanned(:smooth, table_of(keys), query, 0)
+  expect ids == [0, 160, 320, 480, 640]
+  expect work.table_reads.pages == 5 and work.spill_traffic.pages == 0
+}

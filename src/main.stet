@@ -8,6 +8,7 @@ import ./pages { Damaged, PageSize }
 import ./report
 import ./scans { Method, Query }
 import ./schema { Column, Range }
+import ./statistics
 import ./storage { Layout, Table }
 
 const default_memory = 16 << 20
@@ -21,6 +22,7 @@ type Command =
   | scan(table: cli.File, column: Text, Search, Scan)
   // find those rows by each method, and print the costs
   | compare(table: cli.File, column: Text, Search, Compare)
+  | analyze(table: cli.File)  // store statistics, whose guess compare then shows
 
 type Columns = List<Text> where it.size > 0
 
@@ -115,6 +117,8 @@ fn csv_line(cells: [Text]) -> Text {
 }
 
 fn scan(folder: Path, column: Str, search: Search, method: Method) {
+  claim statistics.load never called
+
   source = storage.open(folder)
   query = query_of(source, column, search)
 
@@ -136,11 +140,21 @@ fn compare(folder: Path, column: Str, search: Search, options: Compare) {
   results = Method.all.map(method => (method, scans.run(method, source, query, space, _ => {})))
 
   var text = report.costs(results, Int(options.seek_cost))
+  if statistics.load(folder) is some(stored) {
+    text.add("\n{report.guess(stored, source, query, Int(options.seek_cost))}")
+  }
+
   if options.runs {
     text.add("\n{report.strides(results.flat_map(((_, work)) => work.strides))}")
   }
 
   io.with_stdout(print => print(text))
+}
+
+fn analyze(folder: Path) {
+  gathered = statistics.gather(storage.open(folder))
+  gathered.save(folder)
+  Console.print("analyzed {gathered.row_count.with_noun("row", "rows")}")
 }
 
 fn run(command: Command) {
@@ -149,6 +163,7 @@ fn run(command: Command) {
     :insert(folder, file) => insert(folder.path(), file?.path())
     :scan(folder, column, search, options) => scan(folder.path(), column, search, options.method)
     :compare(folder, column, search, options) => compare(folder.path(), column, search, options)
+    :analyze(folder) => analyze(folder.path())
   }
 }
 

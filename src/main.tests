@@ -1,5 +1,5 @@
 // These tests run the real main on a simulated machine.
-import server/scenarios { CommandResult, run_command, start_command }
+import server/scenarios { CommandResult, run_command, start_command, write_file }
 
 const media_csv = """
   id,title,year
@@ -76,6 +76,35 @@ test "compare prints each method's pages and cost" with scenarios {
 
       """
     expect output_of("compare media year --from 2019 --seek-cost 1").lines()[2].ends_with(" 6")
+  })
+}
+
+fn guess_of(arguments: Str) -> Text { output_of(arguments).lines().last() else "" }
+
+test "statistics go stale until the table is analyzed again" with scenarios {
+  with_media(() => {
+    compare = "compare media year --from 2030"
+    expect output_of("analyze media") == "analyzed 6 rows\n"
+    _ = output_of("insert media", "id,title,year\n" + "7,New,2030\n".repeat(6))
+    expect guess_of(compare)
+      == "Statistics from 6 rows expect 0 matches, so a planner would pick the index scan."
+    expect guess_of("compare media year --limit 1") == "Statistics from 6 rows expect 12 matches."
+
+    _ = output_of("analyze media")
+    expect guess_of(compare)
+      == "Statistics from 12 rows expect 6 matches, so a planner would pick the table scan."
+  })
+}
+
+test "statistics make no difference to the scans" with scenarios {
+  with_media(() => {
+    costs = output_of("compare media year")
+    _ = output_of("analyze media")
+    expect output_of("compare media year").starts_with(costs)
+
+    write_file("media/statistics.pace", "nonsense")
+    expect output_of("scan media id") == media_csv
+    expect run_command("compare media id") == refusal(1, "damaged data in statistics.pace")
   })
 }
 

@@ -1,8 +1,10 @@
 // Sets the scans' page costs side by side.
 import unicode
 import ./pages { Meter }
-import ./scans { Method, Work }
+import ./scans { Method, Query, Work }
 import ./smooth { Stride }
+import ./statistics { Statistics }
+import ./storage { Table }
 
 fn all_traffic(work: Work) -> Meter {
   meters = [work.index_reads, work.table_reads, work.spill_traffic]
@@ -30,6 +32,20 @@ pub fn costs(results: [(Method, Work)], seek_cost: Size) -> Text {
   }
 
   unicode.format_table(lines, [:left, :right, :right, :right, :right, :right, :right])
+}
+
+// Says what the statistics expect. A limit changes both plain scans' costs, so then it picks
+// neither.
+pub fn guess(stored: Statistics, source: Table, query: Query, seek_cost: Size) -> Text {
+  matches = stored.expected_matches(query, source.catalog.row_count)
+  var text = "Statistics from {stored.row_count.with_noun("row", "rows")}"
+  text.add(" expect {matches.with_noun("match", "matches")}")
+  if query.limit is none {
+    is_index = statistics.favors_index(matches, source.page_count(), seek_cost)
+    text.add(", so a planner would pick the {if is_index { "index" } else { "table" }} scan")
+  }
+
+  text + ".\n"
 }
 
 // Shows how the smooth scan changed its pace.

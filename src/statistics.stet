@@ -1,0 +1,60 @@
+// What an ordinary planner would go by. Inserts don't refresh it, so it can be badly wrong.
+//
+// No scan reads it. It's kept so that `compare` can show what trusting it would have cost.
+import bytes { Bytes }
+import io
+import ./pages { Damaged, Meter }
+import ./scans { Query }
+import ./schema { Range }
+import ./storage { Table }
+
+const max_samples = 1000
+
+// For each indexed column, the keys at evenly spaced positions in its index.
+pub data Statistics { row_count: Size, samples: Map<Size, List<List<u8>>> }
+
+Statistics is Bytes { is_saved = true }
+
+fn path_in(folder: Path) -> Path { "{folder}/statistics.pace" }
+
+pub fn gather(source: Table) -> Statistics {
+  row_count = source.catalog.row_count
+  spacing = max(row_count.ceil_div(max_samples), 1)
+  var samples = Map<Size, List<List<u8>>>(), reads = Meter {}
+  for column in source.catalog.layout.indexed {
+    var walk = source.walk(column, Range {}, edit reads), keys = List<List<u8>>(), position = 0
+    while walk.next(edit reads) is some(entry) {
+      if position % spacing == spacing / 2 { keys.push(entry.key) }
+      position += 1
+    }
+
+    samples[column] = keys
+  }
+
+  Statistics { row_count, samples }
+}
+
+pub fn Statistics.save(self, folder: Path) {
+  io.save(path_in(folder), pages.seal(0, bytes.encode(self)))
+}
+
+// Returns none if the table has never been analyzed.
+pub fn load(folder: Path) -> Statistics? {
+  block = io.read(path_in(folder)) catch io.Error { reason: :missing, .. } { return none }
+  contents = pages.unseal(0, block) else fail Damaged { what: "statistics.pace" }
+  bytes.try_decode<Statistics>(contents) else fail Damaged { what: "statistics.pace" }
+}
+
+// Supposes that the table's rows, of which there are now `row_count`, are still like the samples.
+pub fn Statistics.expected_matches(self, query: Query, row_count: Size) -> Int {
+  keys = @samples.get(query.column) else return 0
+  if keys.is_empty() { return 0 }
+  row_count * keys.count(key => query.range.has(key)) / keys.size
+}
+
+// A planner expects a seek for each match of an index scan, and just one for a table scan.
+pub fn favors_index(expected_matches: Int, page_count: Size, seek_cost: Size) -> Bool {
+  expected_matches * seek_cost < seek_cost + page_count - 1
+}
+
+expect favors_index(10, 100, 10) and not favors_index(11, 100, 10)

@@ -1,5 +1,8 @@
 // These tests run the real main on a simulated machine.
-import server/scenarios { CommandResult, run_command, start_command, write_file }
+import server/scenarios {
+  CommandResult, check_all_or_nothing, check_concurrent, read_file_bytes, run_command,
+  start_command, write_file,
+}
 
 const media_csv = """
   id,title,year
@@ -11,6 +14,8 @@ const media_csv = """
   6,Lighthouse,2021
 
   """
+
+const more_csv = "id,title,year\n7,Pier,2020\n8,Canyon,2019\n9,Festival,2030\n"
 
 fn output_of(arguments: Str, input: Str = "") -> Text {
   outcome = run_command(arguments, input)
@@ -29,12 +34,17 @@ fn refusal(exit_code: u8, message: Str) -> CommandResult {
 
 // Runs a test's commands on a machine that has a table with two rows on each of three pages.
 fn with_media(scene: fn()) {
-  scenarios.run(main, autostart: false, files: [("media.csv", media_csv)], () => {
-    indexes = "--index id --index title --index year"
-    expect output_of("create media id:int title:text year:int {indexes} --page-size 80") == ""
-    expect output_of("insert media media.csv") == "inserted 6 rows\n"
-    scene()
-  })
+  scenarios.run(
+    main,
+    autostart: false,
+    files: [("media.csv", media_csv), ("more.csv", more_csv)],
+    () => {
+      indexes = "--index id --index title --index year"
+      expect output_of("create media id:int title:text year:int {indexes} --page-size 80") == ""
+      expect output_of("insert media media.csv") == "inserted 6 rows\n"
+      scene()
+    },
+  )
 }
 
 // Without --sorted the rows may come in any order, so this sorts their ids.
@@ -163,5 +173,67 @@ test "a reader that goes away ends the tool with 141" with scenarios {
     process = start_command("scan media id")
     process.close_output()
     expect process.wait_for_exit(1m) == 141
+  })
+}
+
+// Between them, these read both of the table's files.
+const reads: List<Text> = ["scan media id --method table", "scan media year --sorted"]
+
+test "whatever fails, an insert is kept whole or not at all" with scenarios {
+  with_media(() => check_all_or_nothing("insert media more.csv", reads: reads))
+}
+
+test "whatever fails, a table is created whole or not at all" with scenarios {
+  with_media(() => check_all_or_nothing("create places id:int --index id", reads: [
+    "scan places id",
+  ]))
+}
+
+test "whatever fails, the statistics are the old ones or the new ones" with scenarios {
+  with_media(() => check_all_or_nothing("analyze media", reads: ["compare media year"]))
+}
+
+table Concurrent | arguments: Str {
+  insert         | "insert media media.csv"
+  scan           | "scan media year --sorted --memory 0"
+  compare        | "compare media year"
+  analyze        | "analyze media"
+}
+
+test "a command that runs during an insert acts as if it ran before or after it" with scenarios {
+  other = each(Concurrent.all).arguments
+  (first, second) = each((other, "insert media more.csv"), ("insert media more.csv", other))
+  with_media(() => check_concurrent(first, second, reads: reads))
+}
+
+test "of two commands that create one table, only one succeeds" with scenarios {
+  with_media(() => {
+    check_concurrent("create t a:int", "create t a:int b:int", reads: ["scan t a --method table"])
+  })
+}
+
+test "a damaged file gives the right rows or an error, and never wrong rows" (
+  is_catalog: Bool,
+  position: u16,
+  flipped_bit: u8?,
+  method: scans.Method,
+) with scenarios {
+  with_media(() => {
+    scan = "scan media year --sorted --method {method.name}"
+    expected = output_of(scan)
+
+    path = if is_catalog { "media/catalog.pace" } else { "media/rows.pace" }
+    var saved = read_file_bytes(path) else panic("the table has this file")
+    at = Int(position) % saved.size
+    if flipped_bit is some(bit) { saved[at] ^= u8(1) << (bit % 8) } else { saved.truncate(at) }
+    write_file(path, saved)
+
+    outcome = run_command(scan)
+    if outcome.exit_code == 0 {
+      expect outcome.stdout == expected  // The damage was in padding, or in another index.
+    } else {
+      expect outcome.exit_code == 1 and outcome.stderr.starts_with("pace: damaged data in")
+      expect expected.starts_with(outcome.stdout)
+    }
   })
 }

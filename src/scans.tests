@@ -58,6 +58,18 @@ fn check_every_method(keys: [Int], from: Int?, to: Int?, memory: Size) {
     expect scanned(method, source, query_of(from, to, is_sorted: true), memory).0 == expected
     expect scanned(method, source, query_of(from, to), memory).0.sorted() == expected.sorted()
   }
+
+  // The pace is told the truth about each run, so its bound on wasted pages holds for the scan.
+  matching_pages = Set.of(expected.map(id => id / 4))
+  work = scanned(:smooth, source, query_of(from, to), memory).1
+  for stride in work.strides {
+    pages_read = stride.run
+    expect stride.matching_pages
+      == matching_pages.count(page => pages_read.first <= page < pages_read.end)
+  }
+
+  expect work.table_reads.pages <= min(24 * matching_pages.size, source.page_count())
+  expect work.table_reads.seeks <= matching_pages.size
 }
 
 test "every method returns each matching row once, in order if asked" (

@@ -17,3 +17,24 @@
    slow it down.
 5. An insert is kept whole or not at all, and once it has succeeded, no crash loses it.
 6. A damaged file gives me an error, and never wrong rows.
+
+## Other rules
+- `--from` and `--to` are both included, and either may be left out.
+- Integers have 64 bits. Text is UTF-8, and compares by its bytes. There are no nulls.
+- Without `--sorted`, rows come in no promised order, and `--limit` gives any that many of them.
+- With `--sorted` and `--limit`, only the rows within the limit count as matches for the run length.
+- A run stops short at pages that have been read. If it's dense, the run length grows to twice the
+  pages that it did read, or else stays as it is.
+- A second match on the page that the index pointed to, or one that's been seen within eight pages
+  of the run, counts as one more page with a match.
+- The smooth and index scans refuse a column with no index, and so does `compare`.
+- An insert's header names every column once, in any order. Blank lines are skipped, and one bad
+  row rejects the whole insert.
+- Inserts into one table wait for each other. Scans never wait, and see the table as it was when
+  they began.
+- Statistics only change on `analyze`. If they're damaged, `compare` fails until it's run again.
+- In `compare`, a read or write is a seek unless it starts where the last one in that file ended.
+  Spill pages count once when they're written and once when they're read. Opening the table is free.
+- `--memory` covers the held rows. Each spill file that's open keeps one more page in memory.
+- The exit code is 2 for a mistake in the command line, and 1 for any other failure. A scan that
+  fails may already have printed some rows.

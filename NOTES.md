@@ -32,7 +32,7 @@
   row rejects the whole insert.
 - Inserts into one table wait for each other. Scans never wait, and see the table as it was when
   they began.
-- Statistics only change on `analyze`. If they're damaged, `compare` fails until it's run again.
+- Statistics only change on `analyze`. If they're damaged, `compare` fails until the next one.
 - In `compare`, a read or write is a seek unless it starts where the last one in that file ended.
   Spill pages count once when they're written and once when they're read. Opening the table is free.
 - `--memory` covers the held rows. Each spill file that's open keeps one more page in memory.

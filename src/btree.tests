@@ -11,9 +11,11 @@ type Digit = u8 where it < 10
 // Saves a tree of these keys, and returns it with its entries.
 fn save_tree(keys: [List<u8>]) -> (Tree, List<Entry>) {
   all = List.filled_by(keys.size, slot => Entry { key: keys[slot], place: Place { page: 7, slot } })
-  var left = all.sorted().reversed(), next_page: Size = 0, tree = Tree {}
-  io.save_with("index", write => {
-    tree = write_tree(64, edit next_page, () => left.pop(), write)
+  var tree = Tree {}
+  file_changes.save_by_writer("index", (edit out) => {
+    var builder = Builder(out.take(), 64)
+    for entry in all.sorted() { builder.add(entry.key, entry.place) }
+    (tree, out) = builder.finish()
   })
 
   (tree, all.sorted())
@@ -22,7 +24,7 @@ fn save_tree(keys: [List<u8>]) -> (Tree, List<Entry>) {
 fn entries_in(tree: Tree, range: Range, edit meter: Meter) -> List<Entry> {
   file = io.open("index")
   var walk = tree.walk(file, 64, range, edit meter), found = List<Entry>()
-  while walk.next(edit meter) is some(entry) { found.push(entry) }
+  while walk.next(file, edit meter) is some(entry) { found.push(entry) }
   found
 }
 

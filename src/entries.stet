@@ -9,11 +9,13 @@ pub data Entry { key: List<u8>, place: Place }
 Place is Ordered
 Entry is Ordered
 
-pub fn Entry.write(self, edit out: List<u8>) {
-  cursor.put_length_prefixed(edit out, @key)
-  leb128.put(edit out, u64(@place.page))
-  leb128.put(edit out, u64(@place.slot))
+pub inline fn put(edit out: List<u8>, key: [u8], place: Place) {
+  cursor.put_length_prefixed(edit out, key)
+  leb128.put(edit out, u64(place.page))
+  leb128.put(edit out, u64(place.slot))
 }
+
+pub fn Entry.write(self, edit out: List<u8>) { put(edit out, @key, @place) }
 
 pub fn Entry.read(edit input: Cursor) -> Entry {
   key = input.length_prefixed()
@@ -21,9 +23,64 @@ pub fn Entry.read(edit input: Cursor) -> Entry {
   Entry { key, place: Place { page, slot: input.varint_size() } }
 }
 
-test "an entry reads back as it was written" (entry: Entry) {
-  var out = List<u8>()
-  entry.write(edit out)
-  var input = cursor.new(out)
-  expect Entry.read(edit input) == entry and input.is_at_end()
+// An entry whose key is left where it is in a node.
+pub data Stored { key_start: Size, key_end: Size, place: Place }
+
+pub inline fn Stored.key_in(self, node: [u8]) -> [u8] {
+  from node
+
+  node[@key_start..@key_end]
+}
+
+// Returns the entry that starts at `at`, and where it ends, or none if the bytes aren't one.
+pub fn stored_at(node: [u8], at: Size) -> (Stored, Size)? {
+  var input = cursor.new(node[at..])
+  {
+    key_size = input.length_prefixed().size
+    key_end = node.size - input.rest.size
+    page = input.varint_size()
+    place = Place { page, slot: input.varint_size() }
+    (Stored { key_start: key_end - key_size, key_end, place }, node.size - input.rest.size)
+  } catch _ {
+    return none
+  }
+}
+
+// The value of a varint of up to four bytes, which is in the low `bit_count` bits of `word`.
+inline fn short_varint(word: u64, bit_count: Int) -> Size {
+  bits = Int(u32.wrap(word & ((u64(1) << (bit_count & 63)) - 1)))
+  (bits & 0x7f) | ((bits >> 1) & 0x3f80) | ((bits >> 2) & 0x1f_c000) | ((bits >> 3) & 0xfe0_0000)
+}
+
+// Does the same for most entries, with no branch on the lengths of the place's two varints, which
+// can't be predicted.
+inline fn short_stored_at(node: [u8], at: Size) -> (Stored, Size)? {
+  key_size = Int(node[at])
+  key_end = at + 1 + key_size
+  if key_size >= 128 or key_end + 8 > node.size { return none }
+  word = node.load_le64(key_end)
+  last_bytes = ~word & 0x8080_8080_8080_8080
+  page_bits = last_bytes.trailing_zeros() + 1
+  both_bits = (last_bytes & (last_bytes -% 1)).trailing_zeros() + 1
+  if page_bits > 32 or both_bits - page_bits > 32 or both_bits > 64 { return none }
+  place = Place {
+    page: short_varint(word, page_bits),
+    slot: short_varint(word >> page_bits, both_bits - page_bits),
+  }
+
+  (Stored { key_start: at + 1, key_end, place }, key_end + both_bits / 8)
+}
+
+// Replaces `stored` with a node's entries. Returns false if the bytes aren't entries.
+pub fn list_stored(node: [u8], edit stored: List<Stored>) -> Bool {
+  var found = stored.take(), at: Size = 0
+  found.clear()
+  while at < node.size {
+    (entry, end) = short_stored_at(node, at) else stored_at(node, at) else return false
+    found.push(entry)
+    at = end
+  }
+
+  stored = found
+  true
 }

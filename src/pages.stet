@@ -36,9 +36,17 @@ pub fn unseal(page: Size, block: [u8]) -> [u8]? {
   if block.le32(0) == checksum(page, contents) { contents } else { none }
 }
 
+// Appends the block for this page to whole pages.
+pub fn put_block(edit out: List<u8>, page: Size, contents: [u8], page_size: PageSize) {
+  out.put_le32(checksum(page, contents))
+  out.put_le32(u32(contents.size))
+  out.extend(contents)
+  out.grow_to(out.size.round_up(page_size), 0)
+}
+
 pub fn padded_block(page: Size, contents: [u8], page_size: PageSize) -> List<u8> {
-  var block = seal(page, contents)
-  block.grow_to(block.size.round_up(page_size), 0)
+  var block = List<u8>()
+  put_block(edit block, page, contents, page_size)
   block
 }
 

@@ -22,11 +22,17 @@ pub fn gather(source: Table) -> Statistics {
   spacing = max(row_count.ceil_div(max_samples), 1)
   var samples = Map<Size, List<List<u8>>>(), reads = Meter {}
   for column in source.catalog.layout.indexed {
-    var walk = source.walk(column, Range {}, edit reads), keys = List<List<u8>>(), position = 0
-    while walk.next(edit reads) is some(entry) {
-      if position % spacing == spacing / 2 { keys.push(entry.key) }
+    var walk = source.walk(column, Range {}, edit reads), keys = List<List<u8>>()
+    var position = 0, next_sample = spacing / 2
+    _ = walk.pass_while(source.catalog_file, edit reads, (key, _) => {
+      if position == next_sample {
+        keys.push(key)
+        next_sample += spacing
+      }
+
       position += 1
-    }
+      true
+    })
 
     samples[column] = keys
   }

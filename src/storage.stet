@@ -8,9 +8,9 @@
 // as it was when it was opened.
 import bytes { Bytes }
 import cursor
-import file_changes
+import file_changes { Writer }
 import io
-import ./btree { Tree, Walk }
+import ./btree { Builder, Tree, Walk }
 import ./entries { Entry, Place }
 import ./holding { Held, Holding, Space }
 import ./pages { Damaged, Head, Meter, PageSize }
@@ -80,7 +80,11 @@ pub fn create(folder: Path, layout: Layout) {
   io.save(catalog_path(folder), trailer(Catalog { layout, trees }))
 }
 
-pub type Table { pub readonly catalog: Catalog, catalog_file: io.File, rows_file: io.File }
+pub type Table {
+  pub readonly catalog: Catalog,
+  pub readonly catalog_file: io.File,
+  rows_file: io.File,
+}
 
 pub fn open(folder: Path) -> Table {
   catalog_file = io.open(catalog_path(folder)) catch io.Error { reason: :missing, .. } {
@@ -210,35 +214,34 @@ pub fn Insert.add(edit self, texts: [Text]) {
 }
 
 // Writes an index again, with the new entries merged into the old ones.
-fn Insert.write_index(
-  edit self,
-  at: Size,
-  edit next_page: Size,
-  write: fn([u8]) fails io.Error,
-) -> Tree {
-  var reads = Meter {}
+fn Insert.write_index(edit self, at: Size, edit out: Writer) -> Tree {
+  var reads = Meter {}, builder = Builder(out.take(), @catalog.layout.page_size)
   var walk = @before.walk(@catalog.layout.indexed[at], Range {}, edit reads)
-  var earlier = walk.next(edit reads), added = @new_entries[at].pop(edit @spill_traffic)
-  btree.write_tree(@catalog.layout.page_size, edit next_page, () => {
-    if added is some(held) and not (earlier is some(entry) and entry < held.entry) {
-      replace(edit added, @new_entries[at].pop(edit @spill_traffic))?.entry
-    } else {
-      replace(edit earlier, walk.next(edit reads))
-    }
-  }, write)
+  loop {
+    added = @new_entries[at].pop(edit @spill_traffic)
+    _ = walk.pass_while(@before.catalog_file, edit reads, (key, place) => {
+      // Among equal keys, the new rows come last.
+      if added is some(held) and held.entry.key.less(key) { return false }
+      builder.add(key, place)
+      true
+    })
+
+    held = added else break
+    builder.add(held.entry.key, held.entry.place)
+  }
+
+  (tree, rest) = builder.finish()
+  out = rest
+  tree
 }
 
 pub fn Insert.commit(take self) {
   // The rows are durable before there's a catalog that counts them.
-  claim before io.save_with(_, _, _) { io.File.sync returned _ }
+  claim before file_changes.save_by_writer(_, _, _) { io.File.sync returned _ }
 
   @rows_file.sync()
-  io.save_with(catalog_path(@folder), write => {
-    var next_page: Size = 0
-    for at in 0..@catalog.trees.size {
-      @catalog.trees[at] = @write_index(at, edit next_page, write)
-    }
-
-    write(trailer(@catalog))
+  file_changes.save_by_writer(catalog_path(@folder), (edit out) => {
+    for at in 0..@catalog.trees.size { @catalog.trees[at] = @write_index(at, edit out) }
+    out.add(trailer(@catalog))
   })
 }

@@ -53,8 +53,8 @@ test "inserts keep their rows in order, and index each one" (batches: List<List<
   })
 
   var walk = media.walk(0, Range {}, edit meter)
-  for entry in entries.sorted() { expect walk.next(edit meter) == entry }
-  expect walk.next(edit meter) is none
+  for entry in entries.sorted() { expect walk.next(media.catalog_file, edit meter) == entry }
+  expect walk.next(media.catalog_file, edit meter) is none
 }
 
 test "small inserts share a page" {

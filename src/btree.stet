@@ -1,10 +1,11 @@
-// An index on disk: a B+ tree that's written once, from entries that are already in order.
+// An index on disk: two B+ trees, each written once, from entries that are already in order.
 //
-// Its leaves come first and are next to each other, so a range is read sequentially. A node above
-// them has an entry for each child, with the child's greatest key and its page.
+// A tree's leaves come first and are next to each other, so a range is read sequentially. A node
+// above them has an entry for each child, with the child's greatest key and its page.
 import file_changes { Writer }
 import io
 import ./entries { Entry, Place, Stored }
+import ./keys
 import ./pages { Head, Meter, PageSize }
 import ./schema { Range }
 
@@ -78,9 +79,8 @@ pub fn Builder.finish(take self) -> (Tree, Writer) {
   (Tree { levels, root: level[0].place.page, leaves_end }, take @out)
 }
 
-// Goes through the entries whose keys are in a range, in index order. It only reads a leaf once
-// an entry is wanted from it.
-pub type Walk {
+// The entries of one tree whose keys are in a range. A leaf is only read once it's needed.
+type Leaves {
   page_size: PageSize,
   range: Range,
   next_page: Size,
@@ -92,30 +92,30 @@ pub type Walk {
 }
 
 // Descends to the first leaf that can have a key in the range.
-pub fn Tree.walk(
+fn Tree.leaves(
   self,
   file: io.File,
   page_size: PageSize,
   range: Range,
   edit meter: Meter,
-) -> Walk {
-  var walk = Walk { page_size, range, next_page: @root, leaves_end: @leaves_end }
+) -> Leaves {
+  var leaves = Leaves { page_size, range, next_page: @root, leaves_end: @leaves_end }
   for _ in 1..@levels {
-    walk.read_node(file, edit meter)
-    child = walk.stored.get(walk.at) else {
-      walk.next_page = @leaves_end
+    leaves.read_node(file, edit meter)
+    child = leaves.stored.get(leaves.at) else {
+      leaves.next_page = @leaves_end
       break
     }
 
-    walk.next_page = child.place.page
-    walk.stored.clear()
+    leaves.next_page = child.place.page
+    leaves.stored.clear()
   }
 
-  walk
+  leaves
 }
 
 // Reads the next node, and goes to its first entry that isn't before the range.
-fn Walk.read_node(edit self, file: io.File, edit meter: Meter) {
+fn Leaves.read_node(edit self, file: io.File, edit meter: Meter) {
   page = @next_page
   block = pages.read_block(file, @page_size, page)
   @head.transfer(page, block.next_page - page, edit meter)
@@ -126,7 +126,7 @@ fn Walk.read_node(edit self, file: io.File, edit meter: Meter) {
 }
 
 // Returns false if there are no entries left.
-fn Walk.fill(edit self, file: io.File, edit meter: Meter) -> Bool {
+fn Leaves.fill(edit self, file: io.File, edit meter: Meter) -> Bool {
   while @at >= @stored.size {
     if @next_page >= @leaves_end { return false }
     @read_node(file, edit meter)
@@ -138,31 +138,93 @@ fn Walk.fill(edit self, file: io.File, edit meter: Meter) -> Bool {
   true
 }
 
+inline fn Leaves.next_key(self) -> [u8] { @stored[@at].key_in(@node) }
+
+// Returns the position of the first entry in this leaf that has to wait.
+inline fn Leaves.first_waiting(self, waits: fn([u8]) -> Bool) -> Size {
+  if not waits(@stored[@stored.size - 1].key_in(@node)) { return @stored.size }
+  var at = @at
+  while not waits(@stored[at].key_in(@node)) { at += 1 }
+  at
+}
+
+// The files of an index's two trees. Every row in the newer tree was inserted after those in the
+// older one.
+pub data Files { older: io.File?, newer: io.File }
+
+// Goes through the entries whose keys are in a range, in index order. The two trees take turns.
+pub type Walk {
+  older: Leaves,
+  newer: Leaves,
+  is_newer_turn: Bool = false,
+  turn_end: Size = 0,  // a position in the leaf of the tree whose turn it is
+}
+
+pub fn Walk.new(
+  older: Tree,
+  newer: Tree,
+  files: Files,
+  page_size: PageSize,
+  range: Range,
+  edit meter: Meter,
+) -> Walk {
+  Walk {
+    older: older.leaves(files.of_older(), page_size, range, edit meter),
+    newer: newer.leaves(files.newer, page_size, range, edit meter),
+  }
+}
+
+// An empty tree is never read, so it can do without a file of its own.
+fn Files.of_older(self) -> read io.File {
+  if @older is some(file) { file } else { @newer }
+}
+
+// Returns false if there are no entries left.
+fn Walk.fill(edit self, files: Files, edit meter: Meter) -> Bool {
+  if (if @is_newer_turn { @newer.at } else { @older.at }) < @turn_end { return true }
+  @turn_end = 0
+  has_older = @older.fill(files.of_older(), edit meter)
+  has_newer = @newer.fill(files.newer, edit meter)
+  if not has_older and not has_newer { return false }
+  @is_newer_turn =
+    not has_older or (has_newer and keys.is_less(@newer.next_key(), @older.next_key()))
+  @turn_end = if @is_newer_turn {
+    @newer.first_waiting(key => has_older and not keys.is_less(key, @older.next_key()))
+  } else {
+    @older.first_waiting(key => has_newer and keys.is_less(@newer.next_key(), key))
+  }
+
+  true
+}
+
 // Goes past each entry for which `passes` is true, and stops at the first other one. Returns false
 // if there's no such entry.
 pub inline fn Walk.pass_while<E>(
   edit self,
-  file: io.File,
+  files: Files,
   edit meter: Meter,
   passes: fn([u8], Place) -> Bool fails E,
 ) -> Bool {
-  while @fill(file, edit meter) {
-    for offset, entry in @stored[@at..] {
-      if not passes(entry.key_in(@node), entry.place) {
-        @at += offset
+  while @fill(files, edit meter) {
+    end = @turn_end
+    edit leaves = if @is_newer_turn { @newer } else { @older }
+    for offset, entry in leaves.stored[leaves.at..end] {
+      if not passes(entry.key_in(leaves.node), entry.place) {
+        leaves.at += offset
         return true
       }
     }
 
-    @at = @stored.size
+    leaves.at = end
   }
 
   false
 }
 
-pub fn Walk.next(edit self, file: io.File, edit meter: Meter) -> Entry? {
-  if not @fill(file, edit meter) { return none }
-  entry = @stored[@at]
-  @at += 1
-  Entry { key: entry.key_in(@node), place: entry.place }
+pub fn Walk.next(edit self, files: Files, edit meter: Meter) -> Entry? {
+  if not @fill(files, edit meter) { return none }
+  edit leaves = if @is_newer_turn { @newer } else { @older }
+  entry = leaves.stored[leaves.at]
+  leaves.at += 1
+  Entry { key: entry.key_in(leaves.node), place: entry.place }
 }

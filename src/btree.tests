@@ -8,23 +8,41 @@ with Fs, Disk, FileInfo, FileControl = FakeDisk.new()
 
 type Digit = u8 where it < 10
 
-// Saves a tree of these keys, and returns it with its entries.
-fn save_tree(keys: [List<u8>]) -> (Tree, List<Entry>) {
-  all = List.filled_by(keys.size, slot => Entry { key: keys[slot], place: Place { page: 7, slot } })
+fn save_tree(path: Path, all: [Entry]) -> Tree {
   var tree = Tree {}
-  file_changes.save_by_writer("index", (edit out) => {
+  file_changes.save_by_writer(path, (edit out) => {
     var builder = Builder(out.take(), 64)
     for entry in all.sorted() { builder.add(entry.key, entry.place) }
     (tree, out) = builder.finish()
   })
 
-  (tree, all.sorted())
+  tree
 }
 
-fn entries_in(tree: Tree, range: Range, edit meter: Meter) -> List<Entry> {
-  file = io.open("index")
-  var walk = tree.walk(file, 64, range, edit meter), found = List<Entry>()
-  while walk.next(file, edit meter) is some(entry) { found.push(entry) }
+// Saves an index of these keys, and returns its trees and its entries.
+fn save_index(all_keys: [List<u8>], older_count: Size) -> (Tree, Tree, List<Entry>) {
+  all = List.filled_by(all_keys.size, slot => Entry {
+    key: all_keys[slot],
+    place: Place { page: 7, slot },
+  })
+
+  (save_tree("older", all[..older_count]), save_tree("newer", all[older_count..]), all.sorted())
+}
+
+fn entries_in(older: Tree, newer: Tree, range: Range, edit meter: Meter) -> List<Entry> {
+  files = Files { older: io.open("older"), newer: io.open("newer") }
+  var walk = Walk(older, newer, files, 64, range, edit meter), found = List<Entry>()
+
+  // This takes every fifth entry by `next`, and the others as it passes them.
+  while walk.next(files, edit meter) is some(entry) {
+    found.push(entry)
+    _ = walk.pass_while(files, edit meter, (key, place) => {
+      if found.size % 5 == 0 { return false }
+      found.push(Entry { key, place })
+      true
+    })
+  }
+
   found
 }
 
@@ -33,18 +51,20 @@ test "a walk finds just the entries in its range" (
   shapes: List<(Digit, Digit)>,
   from: Digit?,
   to: Digit?,
+  older_count: u8,
 ) {
-  (tree, all) = save_tree(shapes.map(((digit, length)) => List.filled(length * length, u8(digit))))
+  all_keys = shapes.map(((digit, length)) => List.filled(length * length, u8(digit)))
+  (older, newer, all) = save_index(all_keys, older_count % (all_keys.size + 1))
   range = Range { from: from.map(digit => [u8(digit)]), to: to.map(digit => [u8(digit)]) }
   var meter = Meter {}
-  expect entries_in(tree, range, edit meter) == all.filter(entry => range.has(entry.key))
+  expect entries_in(older, newer, range, edit meter) == all.filter(entry => range.has(entry.key))
 }
 
 test "equal keys are all found, across many leaves" {
-  (tree, all) = save_tree(List.filled_by(1000, at => [u8(at % 10)]))
+  (tree, empty, all) = save_index(List.filled_by(1000, at => [u8(at % 10)]), 1000)
   key = u8(each(0..11))
   var meter = Meter {}
-  found = entries_in(tree, Range { from: [key], to: [key] }, edit meter)
+  found = entries_in(tree, empty, Range { from: [key], to: [key] }, edit meter)
   expect found == all.filter(entry => entry.key == [key])
   expect tree.levels == 3 and meter.seeks <= 3 and meter.pages <= 13
 }

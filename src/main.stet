@@ -123,7 +123,7 @@ fn scan(folder: Path, column: Str, search: Search, method: Method) {
   query = query_of(source, column, search)
 
   // A missing index is refused before the header is printed.
-  if method is not :table { _ = source.tree_of(query.column) }
+  if method is not :table { _ = source.index_of(query.column) }
   io.with_stdout(print => {
     print(csv_line(source.columns().map(each_column => each_column.name)))
     _ = scans.run(method, source, query, space_of(search.memory), row => {

@@ -47,6 +47,21 @@ fn with_media(scene: fn()) {
   )
 }
 
+// So many rows that inserting them gives the indexes a new base.
+fn many_csv() -> Text {
+  "id,title,year\n" + List.filled_by(70, at => "{100 + at},Holiday,{2000 + at * 7 % 30}\n").join("")
+}
+
+// The same table, with some of its entries in a base and some in the catalog.
+fn with_large_media(scene: fn()) {
+  with_media(() => {
+    write_file("many.csv", many_csv())
+    for file in ["many.csv", "more.csv"] { _ = output_of("insert media {file}") }
+    expect read_file_bytes("media/indexes-76.pace") is not none
+    scene()
+  })
+}
+
 // Without --sorted the rows may come in any order, so this sorts their ids.
 fn id_set_of(arguments: Str) -> Text { ids_of(arguments).words().list().sorted().join(" ") }
 
@@ -176,11 +191,16 @@ test "a reader that goes away ends the tool with 141" with scenarios {
   })
 }
 
-// Between them, these read both of the table's files.
+// Between them, these read all of the table's files.
 const reads: List<Text> = ["scan media id --method table", "scan media year --sorted"]
 
 test "whatever fails, an insert is kept whole or not at all" with scenarios {
   with_media(() => check_all_or_nothing("insert media more.csv", reads: reads))
+}
+
+test "the same goes for an insert that keeps a base, or replaces it" with scenarios {
+  file = each("more.csv", "many.csv")
+  with_large_media(() => check_all_or_nothing("insert media {file}", reads: reads))
 }
 
 test "whatever fails, a table is created whole or not at all" with scenarios {
@@ -206,23 +226,35 @@ test "a command that runs during an insert acts as if it ran before or after it"
   with_media(() => check_concurrent(first, second, reads: reads))
 }
 
+test "the same goes for an insert that replaces the base" with scenarios {
+  other = each(Concurrent.insert, :scan).arguments
+  (first, second) = each((other, "insert media many.csv"), ("insert media many.csv", other))
+  with_large_media(() => check_concurrent(first, second, reads: reads))
+}
+
 test "of two commands that create one table, only one succeeds" with scenarios {
   with_media(() => {
     check_concurrent("create t a:int", "create t a:int b:int", reads: ["scan t a --method table"])
   })
 }
 
+table TableFile | path: Str {
+  catalog       | "media/catalog.pace"
+  base          | "media/indexes-76.pace"
+  rows          | "media/rows.pace"
+}
+
 test "a damaged file gives the right rows or an error, and never wrong rows" (
-  is_catalog: Bool,
+  file: TableFile,
   position: u16,
   flipped_bit: u8?,
   method: scans.Method,
 ) with scenarios {
-  with_media(() => {
+  with_large_media(() => {
     scan = "scan media year --sorted --method {method.name}"
     expected = output_of(scan)
 
-    path = if is_catalog { "media/catalog.pace" } else { "media/rows.pace" }
+    path = file.path
     var saved = read_file_bytes(path) else panic("the table has this file")
     at = Int(position) % saved.size
     if flipped_bit is some(bit) { saved[at] ^= u8(1) << (bit % 8) } else { saved.truncate(at) }
@@ -235,5 +267,24 @@ test "a damaged file gives the right rows or an error, and never wrong rows" (
       expect outcome.exit_code == 1 and outcome.stderr.starts_with("pace: damaged data in")
       expect expected.starts_with(outcome.stdout)
     }
+  })
+}
+
+// A table of 80 photos, as the first release wrote it, with its whole indexes in the catalog's
+// file.
+const first_release = embed "first_release/"
+
+test "a table from the first release can be read, and can grow" with scenarios {
+  files = first_release.map(((name, contents)) => ("photos/{name}", contents))
+  with_media(() => {
+    _ = output_of("create photos id:int")
+    for (path, contents) in files { write_file(path, contents) }
+    expect ids_of("scan photos year --from 2028 --sorted") == "4 34 64 17 47 77"
+    expect guess_of("compare photos year --from 2028")
+      .starts_with("Statistics from 80 rows expect 6")
+
+    _ = output_of("insert photos more.csv")
+    expect ids_of("scan photos year --from 2028 --sorted") == "4 34 64 17 47 77 9"
+    expect ids_of("scan photos title --sorted").words().count() == 83
   })
 }

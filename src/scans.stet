@@ -66,7 +66,7 @@ fn table_scan<E>(
 fn index_scan<E>(source: Table, query: Query, edit work: Work, emit: fn([u8]) fails E) {
   var walk = source.walk(query.column, query.range, edit work.index_reads)
   var head = Head.new(), current_page: Size? = none, rows = List<List<u8>>()
-  while walk.next(source.catalog_file, edit work.index_reads) is some(entry) {
+  while walk.next(source.index_files, edit work.index_reads) is some(entry) {
     page = entry.place.page
     if page >= source.page_count() { fail stray(entry) }
     if current_page != page {

@@ -29,7 +29,7 @@ fn last_wanted_entry(source: Table, query: Query, edit meter: Meter) -> Entry? {
   if not query.is_sorted { return none }
   limit = try query.limit
   var walk = source.walk(query.column, query.range, edit meter), last: Entry? = none
-  for _ in 0..limit { last = try walk.next(source.catalog_file, edit meter) }
+  for _ in 0..limit { last = try walk.next(source.index_files, edit meter) }
   last
 }
 
@@ -98,7 +98,7 @@ pub fn scan<E>(source: Table, query: Query, space: Space, edit work: Work, emit:
 
   // Once every page has been read, every match has been found, and the index has no more to tell.
   while not scanner.map.is_all_read()
-      and walk.next(source.catalog_file, edit work.index_reads) is some(entry) {
+      and walk.next(source.index_files, edit work.index_reads) is some(entry) {
     invariant every Table.read_pages(_, first, end) returned _ {
       first < end and every other in first..end { scanner.map.was_read(other) }
     }

@@ -24,7 +24,7 @@ pub fn gather(source: Table) -> Statistics {
   for column in source.catalog.layout.indexed {
     var walk = source.walk(column, Range {}, edit reads), keys = List<List<u8>>()
     var position = 0, next_sample = spacing / 2
-    _ = walk.pass_while(source.catalog_file, edit reads, (key, _) => {
+    _ = walk.pass_while(source.index_files, edit reads, (key, _) => {
       if position == next_sample {
         keys.push(key)
         next_sample += spacing

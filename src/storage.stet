@@ -1,8 +1,12 @@
-// A table on disk. It's a folder with two files:
+// A table on disk. It's a folder with two or three files:
 //
 // - rows.pace has the full pages of rows, in the order that they were inserted. It only grows.
-// - catalog.pace has the indexes, and then the catalog, which says how many of those pages count.
-//   An insert takes effect when it replaces this file.
+// - indexes-N.pace has the indexes of the first N rows. A small table does without it.
+// - catalog.pace has the indexes of the later rows, and then the catalog, which says how many pages
+//   count and what N is. An insert takes effect when it replaces this file.
+//
+// So a small insert only writes the later rows' indexes again, until there are enough of those rows
+// to make a new indexes-N.pace worthwhile.
 //
 // Nothing that a catalog counts is ever overwritten, so a reader needs no lock, and sees the table
 // as it was when it was opened.
@@ -10,7 +14,7 @@ import bytes { Bytes }
 import cursor
 import file_changes { Writer }
 import io
-import ./btree { Builder, Tree, Walk }
+import ./btree { Builder, Files, Tree, Walk }
 import ./entries { Entry, Place }
 import ./holding { Held, Holding, Space }
 import ./pages { Damaged, Head, Meter, PageSize }
@@ -22,15 +26,25 @@ const max_read_bytes = 1 << 20
 pub data Layout { columns: List<Column>, indexed: List<Size>, page_size: PageSize }
   where indexed.all(column => column < columns.size)
 
+// The indexes that have a file of their own, and the size that the table had when it was written.
+pub data Base { trees: List<Tree>, row_count: Size, full_pages: Size }
+
 pub data Catalog {
   layout: Layout,
-  trees: List<Tree>,  // one for each indexed column
+  trees: List<Tree>,  // one for each indexed column, of the rows that the base doesn't have
   row_count: Size = 0,
   full_pages: Size = 0,
   last_page: List<u8> = [],  // It still has room, so it's kept here, where changing it is atomic.
+  base: Base? = none,
 } where trees.size == layout.indexed.size
 
 Catalog is Bytes { is_saved = true }
+
+// Each small insert pays for the rows since the base, and a new base pays for all of them.
+fn Catalog.needs_new_base(self) -> Bool {
+  base_pages = @base?.full_pages else 0
+  not @trees.is_empty() and @full_pages - base_pages > max(base_pages / 32, 32)
+}
 
 pub type Refusal =
   | no_table
@@ -52,6 +66,8 @@ Refusal is Shown {
 
 fn rows_path(folder: Path) -> Path { "{folder}/rows.pace" }
 fn catalog_path(folder: Path) -> Path { "{folder}/catalog.pace" }
+fn base_name(row_count: Int) -> Text { "indexes-{row_count}.pace" }
+fn base_path(folder: Path, row_count: Int) -> Path { "{folder}/{base_name(row_count)}" }
 
 // The catalog's file ends with the catalog, and then that block's size.
 fn trailer(catalog: Catalog) -> List<u8> {
@@ -65,7 +81,9 @@ fn read_catalog(file: io.File) -> Catalog? {
   size = try (try file.read_exact(end, 8)).le_i64(0)
   if not 0 <= size <= end { return none }
   block = try file.read_exact(end - size, size)
-  bytes.try_decode<Catalog>(try pages.unseal(0, block))
+  catalog = try bytes.try_decode<Catalog>(try pages.unseal(0, block))
+  if catalog.base is some(base) and base.trees.size != catalog.trees.size { return none }
+  catalog
 }
 
 pub fn create(folder: Path, layout: Layout) {
@@ -82,35 +100,58 @@ pub fn create(folder: Path, layout: Layout) {
 
 pub type Table {
   pub readonly catalog: Catalog,
-  pub readonly catalog_file: io.File,
+  pub readonly index_files: Files,
   rows_file: io.File,
 }
 
-pub fn open(folder: Path) -> Table {
-  catalog_file = io.open(catalog_path(folder)) catch io.Error { reason: :missing, .. } {
-    fail Refusal.no_table
-  }
+fn open_indexes(folder: Path) -> (Catalog, Files) {
+  var missing: Base? = none
+  loop {
+    newer = io.open(catalog_path(folder)) catch io.Error { reason: :missing, .. } {
+      fail Refusal.no_table
+    }
 
-  catalog = read_catalog(catalog_file) else fail Damaged { what: catalog_file.name }
+    catalog = read_catalog(newer) else fail Damaged { what: newer.name }
+    base = catalog.base else return (catalog, Files { older: none, newer })
+    if missing == base {
+      fail Damaged { what: "{base_name(base.row_count)}, which is missing" }
+    }
+
+    // An insert may just have replaced this base, and then there's a later catalog.
+    older = io.open(base_path(folder, base.row_count)) catch io.Error { reason: :missing, .. } {
+      missing = base
+      continue
+    }
+
+    return (catalog, Files { older, newer })
+  }
+}
+
+pub fn open(folder: Path) -> Table {
+  (catalog, index_files) = open_indexes(folder)
   rows_file = io.open(rows_path(folder))
   stored_pages = rows_file.size() / catalog.layout.page_size
   if stored_pages < catalog.full_pages { fail pages.damaged_page(rows_file, stored_pages) }
-  Table { catalog, catalog_file, rows_file }
+  Table { catalog, index_files, rows_file }
 }
 
 pub fn Table.columns(self) -> [Column] { @catalog.layout.columns }
 pub fn Table.page_size(self) -> PageSize { @catalog.layout.page_size }
 pub fn Table.page_count(self) -> Size { @catalog.full_pages + Int(@catalog.last_page.size > 0) }
 
-// Fails if the column has no index.
-pub fn Table.tree_of(self, column: Size) -> Tree {
-  at = @catalog.layout.indexed.find(column) else fail Refusal.no_index(@columns()[column].name)
-  @catalog.trees[at]
+// Returns the position of this column's index, and fails if it has none.
+pub fn Table.index_of(self, column: Size) -> Size {
+  @catalog.layout.indexed.find(column) else fail Refusal.no_index(@columns()[column].name)
+}
+
+fn Table.base_tree(self, index: Size) -> Tree {
+  if @catalog.base is some(base) { base.trees[index] } else { Tree {} }
 }
 
 // Starts a walk through this column's index.
 pub fn Table.walk(self, column: Size, range: Range, edit meter: Meter) -> Walk {
-  @tree_of(column).walk(@catalog_file, @page_size(), range, edit meter)
+  index = @index_of(column)
+  Walk(@base_tree(index), @catalog.trees[index], @index_files, @page_size(), range, edit meter)
 }
 
 fn each_row_on<E>(page: Size, contents: [u8], visit: fn(Place, [u8]) fails E) {
@@ -213,13 +254,14 @@ pub fn Insert.add(edit self, texts: [Text]) {
   @next_slot += 1
 }
 
-// Writes an index again, with the new entries merged into the old ones.
-fn Insert.write_index(edit self, at: Size, edit out: Writer) -> Tree {
+// Writes a tree that has the new entries, the catalog's, and those of `older`.
+fn Insert.write_index(edit self, at: Size, older: Tree, edit out: Writer) -> Tree {
   var reads = Meter {}, builder = Builder(out.take(), @catalog.layout.page_size)
-  var walk = @before.walk(@catalog.layout.indexed[at], Range {}, edit reads)
+  newer = @before.catalog.trees[at]
+  var walk = Walk(older, newer, @before.index_files, @before.page_size(), Range {}, edit reads)
   loop {
     added = @new_entries[at].pop(edit @spill_traffic)
-    _ = walk.pass_while(@before.catalog_file, edit reads, (key, place) => {
+    _ = walk.pass_while(@before.index_files, edit reads, (key, place) => {
       // Among equal keys, the new rows come last.
       if added is some(held) and held.entry.key.less(key) { return false }
       builder.add(key, place)
@@ -235,13 +277,45 @@ fn Insert.write_index(edit self, at: Size, edit out: Writer) -> Tree {
   tree
 }
 
+// Gives every entry to a new base, which nothing uses until the catalog names it.
+fn Insert.write_base(edit self) {
+  var trees = List<Tree>()
+  file_changes.save_by_writer(base_path(@folder, @catalog.row_count), (edit out) => {
+    for at in 0..@catalog.trees.size {
+      trees.push(@write_index(at, @before.base_tree(at), edit out))
+    }
+  })
+
+  @catalog.base = Base { trees, row_count: @catalog.row_count, full_pages: @catalog.full_pages }
+  @catalog.trees.fill(Tree {})
+}
+
+// Removes the bases that have been replaced, or that an interrupted insert left.
+fn remove_other_bases(folder: Path, current: Base?) {
+  for name in io.list_names(folder) {
+    row_count = name.trim_prefix("indexes-").trim_suffix(".pace").parse_digits(10) else continue
+    if name == base_name(row_count) and current?.row_count != row_count {
+      io.remove(base_path(folder, row_count), durable: false)
+    }
+  }
+}
+
 pub fn Insert.commit(take self) {
   // The rows are durable before there's a catalog that counts them.
   claim before file_changes.save_by_writer(_, _, _) { io.File.sync returned _ }
 
   @rows_file.sync()
+  has_new_base = @catalog.needs_new_base()
+  if has_new_base { @write_base() }
   file_changes.save_by_writer(catalog_path(@folder), (edit out) => {
-    for at in 0..@catalog.trees.size { @catalog.trees[at] = @write_index(at, edit out) }
+    if not has_new_base {
+      for at in 0..@catalog.trees.size { @catalog.trees[at] = @write_index(at, Tree {}, edit out) }
+    }
+
     out.add(trailer(@catalog))
   })
+
+  // Only now is it sure that no crash can bring back an earlier catalog. The insert has succeeded
+  // even if this fails, and the next one tries again.
+  remove_other_bases(@folder, @catalog.base) catch _ {}
 }

@@ -33,7 +33,7 @@ fn titles_in(media: Table) -> List<Text> {
   titles
 }
 
-test "inserts keep their rows in order, and index each one" (batches: List<List<TitleSize>>) {
+fn check_inserts(batches: [List<TitleSize>]) {
   create("media", layout)
   var expected = List<Text>()
   for sizes in batches {
@@ -53,8 +53,38 @@ test "inserts keep their rows in order, and index each one" (batches: List<List<
   })
 
   var walk = media.walk(0, Range {}, edit meter)
-  for entry in entries.sorted() { expect walk.next(media.catalog_file, edit meter) == entry }
-  expect walk.next(media.catalog_file, edit meter) is none
+  for entry in entries.sorted() { expect walk.next(media.index_files, edit meter) == entry }
+  expect walk.next(media.index_files, edit meter) is none
+}
+
+test "inserts keep their rows in order, and index each one" (batches: List<List<TitleSize>>) {
+  check_inserts(batches)
+}
+
+fn batch_of(count: Size) -> List<TitleSize> { List.filled_by(count, at => 30 + at * 7 % 20) }
+
+test "small inserts leave the base alone, until there are enough of their rows" {
+  (counts, base) = each(([40, 5, 0, 9], 40), ([20, 20, 20], 40), ([40, 20, 20, 1], 80))
+  check_inserts(counts.map(count => batch_of(count)))
+  expect io.list_names("media") == ["catalog.pace", "indexes-{base}.pace", "rows.pace"]
+}
+
+test "an open table can still read a base that's been replaced" {
+  check_inserts([batch_of(40)])
+  media = open("media")
+  insert_titles(List.filled(40, "a".repeat(50)))
+  expect not io.exists("media/indexes-40.pace")
+
+  var meter = Meter {}, count = 0
+  var walk = media.walk(0, Range {}, edit meter)
+  while walk.next(media.index_files, edit meter) is not none { count += 1 }
+  expect count == 40
+}
+
+test "a table that has lost its base is refused" {
+  check_inserts([batch_of(40)])
+  io.remove("media/indexes-40.pace")
+  expect open("media") fails Damaged { .. }
 }
 
 test "small inserts share a page" {

@@ -2,9 +2,11 @@
 import cli
 import csv
 import io
+import ./buffers { Buffer }
 import ./csv_input
+import ./csv_output
 import ./holding { Space }
-import ./pages { Damaged, PageSize }
+import ./pages { PageSize }
 import ./report
 import ./scans { Method, Query }
 import ./schema { Column, Range }
@@ -126,8 +128,11 @@ fn scan(folder: Path, column: Str, search: Search, method: Method) {
   if method is not :table { _ = source.index_of(query.column) }
   io.with_stdout(print => {
     print(csv_line(source.columns().map(each_column => each_column.name)))
+    var line = Buffer()
     _ = scans.run(method, source, query, space_of(search.memory), row => {
-      print(csv_line(schema.decode_row(source.columns(), row) else fail Damaged { what: "a row" }))
+      line.clear()
+      csv_output.add_line(edit line, source.columns(), row)
+      print(line.contents())
     })
   })
 }

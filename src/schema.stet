@@ -32,7 +32,7 @@ fn biased(number: Int) -> u64 {
   u64(i128(number) - i128(Int.min_value()))
 }
 
-fn unbiased(stored: u64) -> Int {
+pub fn unbiased(stored: u64) -> Int {
   claim result == stored - (1 << 63)
 
   Int(i128(stored) + i128(Int.min_value()))

@@ -16,7 +16,8 @@ const merge_width = 16
 const row_overhead = 96
 
 // The rows in memory take at most `memory` bytes, and the rest spill to files in `spill_folder`.
-pub data Space { memory: Size, spill_folder: Path }
+// A core works on about `piece_bytes` at a time.
+pub data Space { memory: Size, spill_folder: Path, piece_bytes: Size = 256 << 10 }
 
 pub data Held { entry: Entry, row: List<u8> }
 

@@ -2,9 +2,7 @@
 import cli
 import csv
 import io
-import ./buffers { Buffer }
 import ./csv_input
-import ./csv_output
 import ./holding { Space }
 import ./pages { PageSize }
 import ./report
@@ -128,12 +126,7 @@ fn scan(folder: Path, column: Str, search: Search, method: Method) {
   if method is not :table { _ = source.index_of(query.column) }
   io.with_stdout(print => {
     print(csv_line(source.columns().map(each_column => each_column.name)))
-    var line = Buffer()
-    _ = scans.run(method, source, query, space_of(search.memory), row => {
-      line.clear()
-      csv_output.add_line(edit line, source.columns(), row)
-      print(line.contents())
-    })
+    _ = scans.run(method, source, query, space_of(search.memory), :csv)
   })
 }
 
@@ -142,7 +135,7 @@ fn compare(folder: Path, column: Str, search: Search, options: Compare) {
   source = storage.open(folder)
   query = query_of(source, column, search)
   space = space_of(search.memory)
-  results = Method.all.map(method => (method, scans.run(method, source, query, space, _ => {})))
+  results = Method.all.map(method => (method, scans.run(method, source, query, space, :count)))
 
   var text = report.costs(results, Int(options.seek_cost))
   if statistics.load(folder) is some(stored) {

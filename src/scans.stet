@@ -1,10 +1,16 @@
 // The ways to find the rows whose cell in one column is in a range.
-import ./entries { Entry, Place }
-import ./holding { Held, Holding, Space }
+import ./entries { Place }
+import ./holding { Holding, Space }
+import ./output { Lines, Output }
+import ./page_map { Run }
 import ./pages { Damaged, Head, Meter }
 import ./schema { Range }
+import ./sieve { Found, Sieve }
 import ./smooth { Stride }
 import ./storage { Table }
+
+// Held rows are only spilled between stretches of this many pieces.
+const pieces_between_spills = 8
 
 pub type Method = smooth | index | table
 
@@ -19,104 +25,101 @@ pub data Work {
   strides: List<Stride> = [],  // Only the smooth scan has any.
 }
 
-// This ends a scan that has reached its limit.
-data Enough {}
+// The index has an entry that the table's rows don't bear out.
+pub fn stray(place: Place) -> Damaged { Damaged { what: "the index of page {place.page}" } }
 
-// Reads the pages in `first..end`, and visits each matching row with its key.
-pub fn each_match<E>(
-  source: Table,
-  query: Query,
-  first: Size,
-  end: Size,
-  edit head: Head,
-  edit meter: Meter,
-  visit: fn([u8], Place, [u8]) fails E,
-) {
-  source.read_pages(first, end, edit head, edit meter, (place, row) => {
-    key = schema.cell_at(row, query.column) else fail Damaged { what: "a row of page {place.page}" }
-    if query.range.has(key) { visit(key, place, row) }
-  })
+// A scan that's under way.
+pub type Scan {
+  pub readonly source: read Table,
+  pub readonly space: Space,
+  pub sieve: Sieve,
+  pub work: Work = Work {},
+  pub held_rows: Holding,
+  head: Head = Head.new(),
 }
 
-// The index has an entry that the table's rows don't bear out.
-pub fn stray(entry: Entry) -> Damaged { Damaged { what: "the index of page {entry.place.page}" } }
+// How many more rows the limit allows.
+pub fn Scan.room(self) -> Size? { @sieve.query.limit.map(limit => limit - @work.rows) }
+pub fn Scan.is_over(self) -> Bool { @room() == 0 }
+
+// Reads the pages in `first..end`, and prints or holds each match. Returns what they had.
+pub fn Scan.read_pages(edit self, first: Size, end: Size) -> Found {
+  page_size = @source.page_size()
+  is_sorted = @sieve.query.is_sorted
+  stretch_bytes = if is_sorted {
+    pieces_between_spills * @space.piece_bytes
+  } else {
+    (end - first) * page_size
+  }
+
+  var all = Found {}
+  for stretch in sieve.pieces_of(Run { first, end }, max(stretch_bytes, 1), page_size) {
+    var found = @sieve.read(@source, stretch, @space.piece_bytes, @room())
+    @head.transfer(stretch.first, found.pages, edit @work.table_reads)
+    @work.rows += found.printed
+    for held in take found.held.take() { @held_rows.push(held, edit @work.spill_traffic) }
+    all.add(found)
+    if @is_over() { break }
+  }
+
+  all
+}
+
+pub fn Scan.print_row(edit self, row: [u8]) {
+  var lines = Lines {}
+  lines.add(@sieve.output, @source.columns(), row)
+  lines.print()
+  @work.rows += 1
+}
+
+// Prints the rows that are still held.
+pub fn Scan.release_all(edit self) {
+  while not @is_over() and @held_rows.pop(edit @work.spill_traffic) is some(held) {
+    @print_row(held.row)
+  }
+}
 
 // Reads the whole table from its start. Sorted output has to wait until it has all been read.
-fn table_scan<E>(
-  source: Table,
-  query: Query,
-  space: Space,
-  edit work: Work,
-  emit: fn([u8]) fails E,
-) {
-  var head = Head.new(), held_rows = Holding(space, source.page_size())
-  end = source.page_count()
-  each_match(source, query, 0, end, edit head, edit work.table_reads, (key, place, row) => {
-    if query.is_sorted {
-      held_rows.push(Held { entry: Entry { key, place }, row }, edit work.spill_traffic)
-    } else {
-      emit(row)
-    }
-  })
-
-  while held_rows.pop(edit work.spill_traffic) is some(held) { emit(held.row) }
+fn Scan.read_table(edit self) {
+  _ = @read_pages(0, @source.page_count())
+  @release_all()
 }
 
 // Fetches the row of each index entry in turn. It only keeps the page that it's on.
-fn index_scan<E>(source: Table, query: Query, edit work: Work, emit: fn([u8]) fails E) {
-  var walk = source.walk(query.column, query.range, edit work.index_reads)
-  var head = Head.new(), current_page: Size? = none, rows = List<List<u8>>()
-  while walk.next(source.index_files, edit work.index_reads) is some(entry) {
+fn Scan.follow_index(edit self) {
+  query = @sieve.query
+  var walk = @source.walk(query.column, query.range, edit @work.index_reads)
+  var current_page: Size? = none, rows = List<List<u8>>()
+  while not @is_over() and walk.next(@source.index_files, edit @work.index_reads) is some(entry) {
     page = entry.place.page
-    if page >= source.page_count() { fail stray(entry) }
+    if page >= @source.page_count() { fail stray(entry.place) }
     if current_page != page {
       rows.clear()
-      source.read_pages(
-        page,
-        page + 1,
-        edit head,
-        edit work.table_reads,
-        (_, row) => rows.push(row),
-      )
+      @head.transfer(page, 1, edit @work.table_reads)
+      @source.read_pages(page, page + 1, (_, contents) => {
+        storage.each_row_on(page, contents, (_, row) => rows.push(row))
+        true
+      })
+
       current_page = page
     }
 
-    row = rows.get(entry.place.slot) else fail stray(entry)
-    if schema.cell_at(row, query.column) != entry.key { fail stray(entry) }
-    emit(row)
+    row = rows.get(entry.place.slot) else fail stray(entry.place)
+    if schema.cell_at(row, query.column) != entry.key { fail stray(entry.place) }
+    @print_row(row)
   }
 }
 
-// Passes each matching row to `emit`, up to the query's limit.
-pub fn run<E>(
-  method: Method,
-  source: Table,
-  query: Query,
-  space: Space,
-  emit: fn([u8]) fails E,
-) -> Work {
-  var work = Work {}, rows: Size = 0
-  if query.limit == 0 { return work }
-  scan(method, source, query, space, edit work, row => {
-    emit(row)
-    rows += 1
-    if query.limit == rows { fail Enough {} }
-  }) catch Enough(_) {}
-
-  Work { ..work, rows }
-}
-
-fn scan<E>(
-  method: Method,
-  source: Table,
-  query: Query,
-  space: Space,
-  edit work: Work,
-  emit: fn([u8]) fails E,
-) {
+// Passes each matching row to the output, up to the query's limit.
+pub fn run(method: Method, source: Table, query: Query, space: Space, output: Output) -> Work {
+  if query.limit == 0 { return Work {} }
+  held_rows = Holding(space, source.page_size())
+  var scan = Scan { source, space, sieve: Sieve { query, output }, held_rows }
   match method {
-    :smooth => smooth.scan(source, query, space, edit work, emit)
-    :index => index_scan(source, query, edit work, emit)
-    :table => table_scan(source, query, space, edit work, emit)
+    :smooth => smooth.follow_index(edit scan)
+    :index => scan.follow_index()
+    :table => scan.read_table()
   }
+
+  take scan.work
 }

@@ -1,11 +1,11 @@
 import io
 import random
-import system { FakeDisk }
+import system { FakeDisk, FakeStdout }
 import ./holding { Space }
 import ./schema { Column, Range }
 import ./storage { Layout, Table }
 
-with Fs, Disk, FileInfo, FileControl = FakeDisk.new()
+with Fs, Disk, FileInfo, FileControl = FakeDisk.new(), Stdout = FakeStdout.new()
 
 const key_column = Column { name: "key", kind: :int }
 const columns: List<Column> = [Column { name: "id", kind: :text }, key_column]
@@ -13,7 +13,8 @@ const columns: List<Column> = [Column { name: "id", kind: :text }, key_column]
 type Key = Int where -5 <= it <= 5
 type Memory = Int where 0 <= it <= 2000
 
-fn space_of(memory: Size) -> Space { Space { memory, spill_folder: "table" } }
+// A piece is two pages, so that even these tables are shared among the cores.
+fn space_of(memory: Size) -> Space { Space { memory, spill_folder: "table", piece_bytes: 144 } }
 
 // Makes a table with four rows on each page. A row's id is its position.
 fn table_of(keys: [Int]) -> Table {
@@ -34,12 +35,9 @@ fn query_of(from: Int?, to: Int?, is_sorted: Bool = false) -> Query {
 }
 
 fn scanned(method: Method, source: Table, query: Query, memory: Size) -> (List<Int>, Work) {
-  var ids = List<Int>()
-  work = run(method, source, query, space_of(memory), row => {
-    cells = schema.decode_row(columns, row) else panic("it's a row")
-    ids.push(cells[0].to_int() else panic("it's an id"))
-  })
-
+  start = Stdout.out.size
+  work = run(method, source, query, space_of(memory), :csv)
+  ids = Stdout.out[start..].lines().map(line => line.cut(',').0.to_int() else panic("it's an id"))
   (ids, work)
 }
 
@@ -102,6 +100,44 @@ test "a limit gives the first rows" (keys: List<Key>, limit: u8, method: Method)
   (ids, work) = scanned(method, table_of(numbers), query, 500)
   expect ids == expected_ids(numbers, 0, none).first_items(limit)
   expect work.rows == ids.size
+}
+
+test "without an order, a limit gives that many of the matches" (
+  keys: List<Key>,
+  limit: u8,
+  method: Method,
+) {
+  numbers = keys.map(key => Int(key))
+  matching = expected_ids(numbers, 0, none)
+  ids = scanned(method, table_of(numbers), Query { ..query_of(0, none), limit: limit % 16 }, 0).0
+  expect ids.size == Set.of(ids).size == min(limit % 16, matching.size)
+  expect ids.all(id => matching.has(id))
+}
+
+test "the smooth scan asks the disk for the pages of its runs, each once" {
+  source = table_of(patchy_keys(each(0..3), 8))
+  calls_before = Disk.read_at.calls.size
+  work = scanned(:smooth, source, query_of(0, 9, is_sorted: each(false, true)), 1 << 20).1
+
+  var asked = List<Int>(), in_runs = List<Int>()
+  for call in Disk.read_at.calls[calls_before..] {
+    :ok(size) = call.result else panic("the read succeeded")
+    for at in 0..size / 72 { asked.push(call.args.at / 72 + at) }
+  }
+
+  for stride in work.strides {
+    for page in stride.run.first..min(stride.run.end, source.catalog.full_pages) {
+      in_runs.push(page)
+    }
+  }
+
+  // A call doesn't say which file it was for, so what's left over has to be the index's pages.
+  expect Set.of(in_runs).size == in_runs.size
+  for page in in_runs {
+    asked.remove(asked.find(page) else panic("page {page} wasn't read"))
+  }
+
+  expect asked.size == work.index_reads.pages
 }
 
 test "the plain scans cost what they should" {

@@ -4,6 +4,8 @@
 // and sorts only ever deal with bytes, whatever the column's type.
 import bytes { Bytes }
 import cursor
+import ./buffers
+import ./keys
 
 pub type Kind = int | text
 pub data Column is Bytes { name: Text, kind: Kind }
@@ -80,18 +82,18 @@ pub fn decode_row(columns: [Column], row: [u8]) -> List<Text>? {
 }
 
 // Finds one cell without decoding the others. Returns none if the row ends before it.
-pub fn cell_at(row: [u8], column: Size) -> [u8]? {
-  var cells = cursor.new(row)
-  for _ in 0..column {
-    _ = cells.length_prefixed() catch _ { return none }
-  }
-
-  cells.length_prefixed() catch _ { return none }
+pub inline fn cell_at(row: [u8], column: Size) -> [u8]? {
+  var span = try buffers.span_at(row, 0)
+  for _ in 0..column { span = try buffers.span_at(row, span.end) }
+  row[span.start..span.end]
 }
 
 // The cells from `from` to `to`, with both included. An end that's none is open.
 pub data Range { from: List<u8>? = none, to: List<u8>? = none }
 
-pub fn Range.starts_after(self, cell: [u8]) -> Bool { @from is some(from) and cell.less(from) }
-pub fn Range.ends_before(self, cell: [u8]) -> Bool { @to is some(to) and to.less(cell) }
+pub fn Range.starts_after(self, cell: [u8]) -> Bool {
+  @from is some(from) and keys.is_less(cell, from)
+}
+
+pub fn Range.ends_before(self, cell: [u8]) -> Bool { @to is some(to) and keys.is_less(to, cell) }
 pub fn Range.has(self, cell: [u8]) -> Bool { not @starts_after(cell) and not @ends_before(cell) }

@@ -3,119 +3,103 @@
 // It follows the index. When an entry points to a page that hasn't been read, it reads a run of
 // pages there and takes every match from them, so it never has to come back. The matches in each
 // run set the length of the next.
+import ./btree { Walk }
 import ./entries { Entry }
-import ./holding { Held, Holding, Space }
 import ./pace { Pace, Sighting }
 import ./page_map { PageMap, Run }
-import ./pages { Head, Meter }
-import ./scans { Query, Work }
+import ./pages { Meter }
+import ./scans { Query, Scan }
 import ./storage { Table }
 
 // One run of a scan: where it was, how long it was allowed to be, and what it found.
 pub data Stride { run: Run, run_length: Size, matching_pages: Size = 0 }
 
-type Scanner {
-  source: read Table,
-  query: Query,
-  last_wanted: Entry?,
-  map: PageMap,
-  held_rows: Holding,
-  head: Head = Head.new(),
-}
-
 // A sorted scan with a limit only wants the index's first entries. Later rows don't count as
 // matches, or the first screen of a long list would be read as if the whole list were wanted.
 fn last_wanted_entry(source: Table, query: Query, edit meter: Meter) -> Entry? {
   if not query.is_sorted { return none }
-  limit = try query.limit
-  var walk = source.walk(query.column, query.range, edit meter), last: Entry? = none
-  for _ in 0..limit { last = try walk.next(source.index_files, edit meter) }
-  last
+  var left = try query.limit
+  var walk = source.walk(query.column, query.range, edit meter)
+  _ = walk.pass_while(source.index_files, edit meter, (_, _) => {
+    left -= 1
+    left > 0
+  })
+
+  walk.next(source.index_files, edit meter)
 }
 
 // Reads the run around the page that `entry` points to. In a sorted scan it's only that entry's
 // turn, so the other matches are held.
-fn Scanner.read_run<E>(
-  edit self,
-  entry: Entry,
-  run: Run,
-  edit work: Work,
-  emit: fn([u8]) fails E,
-) -> Sighting {
-  claim every page: Int { @map.was_read(page) == (old @map).was_read(page) }
-  claim before Table.read_pages(_, first, end) { first == run.first and end == run.end }
-  claim Table.read_pages.calls.size <= 1
+fn read_run(edit scan: Scan, edit map: PageMap, entry: Entry, run: Run) -> Sighting {
+  tested claim every page: Int { map.was_read(page) == (old map).was_read(page) }
+  tested claim before Scan.read_pages(_, first, end) { first == run.first and end == run.end }
+  tested claim Scan.read_pages.calls.size <= 1
 
-  var is_found = false, has_company = @map.has_match_near(run, pace.dense_spacing)
-  edit stride = work.strides[work.strides.size - 1]
-  edit reads = work.table_reads
-  scans.each_match(
-    @source,
-    @query,
-    run.first,
-    run.end,
-    edit @head,
-    edit reads,
-    (key, place, row) => {
-      if @last_wanted is some(last) and (last.key[..], last.place) < (key, place) { return }
-      if @map.note_match(place.page) { stride.matching_pages += 1 }
-      if place == entry.place {
-        if key != entry.key { fail scans.stray(entry) }
-        is_found = true
-        emit(row)
-        return
-      }
-
-      if place.page == entry.place.page { has_company = true }
-      if @query.is_sorted {
-        @held_rows.push(Held { entry: Entry { key, place }, row }, edit work.spill_traffic)
-      } else {
-        emit(row)
-      }
-    },
-  )
-
-  if not is_found { fail scans.stray(entry) }
-  Sighting { pages: run.end - run.first, matching_pages: stride.matching_pages, has_company }
+  has_neighbor = map.has_match_near(run, pace.dense_spacing)
+  scan.sieve.pointed_to = entry
+  found = scan.read_pages(run.first, run.end)
+  if not found.has_entry and not scan.is_over() { fail scans.stray(entry.place) }
+  for page in found.matching_pages { _ = map.note_match(page) }
+  Sighting {
+    pages: run.end - run.first,
+    matching_pages: found.matching_pages.size,
+    has_company: has_neighbor or found.has_second_match,
+  }
 }
 
-pub fn scan<E>(source: Table, query: Query, space: Space, edit work: Work, emit: fn([u8]) fails E) {
+// Goes past the entries whose pages have been read, and returns the next one, unless the scan is
+// over first. In a sorted scan, it's now the turn of those entries' rows.
+fn next_unread(edit scan: Scan, edit walk: Walk, map: PageMap) -> Entry? {
+  files = scan.source.index_files
+  if not scan.sieve.query.is_sorted {
+    _ = walk.pass_while(files, edit scan.work.index_reads, (_, place) => map.was_read(place.page))
+    return walk.next(files, edit scan.work.index_reads)
+  }
+
+  while not scan.is_over() and walk.next(files, edit scan.work.index_reads) is some(entry) {
+    if not map.was_read(entry.place.page) { return entry }
+
+    // Every earlier entry has had its turn, so this one's row is the least of those held.
+    held = scan.held_rows.pop(edit scan.work.spill_traffic) else fail scans.stray(entry.place)
+    if held.entry != entry { fail scans.stray(entry.place) }
+    scan.print_row(held.row)
+  }
+
+  none
+}
+
+pub fn follow_index(edit scan: Scan) {
   // No table page is read twice. A read that fails ends the scan.
-  claim before Table.read_pages(_, first, end) {
-    every Table.read_pages(_, earlier_first, earlier_end) returned _ {
+  tested claim before Scan.read_pages(_, first, end) {
+    every Scan.read_pages(_, earlier_first, earlier_end) returned _ {
       earlier_end <= first or end <= earlier_first
     }
   }
 
-  var walk = source.walk(query.column, query.range, edit work.index_reads), speed = Pace.new()
-  var scanner = Scanner {
-    source,
-    query,
-    last_wanted: last_wanted_entry(source, query, edit work.index_reads),
-    map: PageMap(source.page_count()),
-    held_rows: Holding(space, source.page_size()),
-  }
+  query = copy scan.sieve.query
+  var walk = scan.source.walk(query.column, query.range, edit scan.work.index_reads)
+  var map = PageMap(scan.source.page_count()), speed = Pace.new()
+  scan.sieve.last_wanted = last_wanted_entry(scan.source, query, edit scan.work.index_reads)
 
   // Once every page has been read, every match has been found, and the index has no more to tell.
-  while not scanner.map.is_all_read()
-      and walk.next(source.index_files, edit work.index_reads) is some(entry) {
-    invariant every Table.read_pages(_, first, end) returned _ {
-      first < end and every other in first..end { scanner.map.was_read(other) }
+  while not scan.is_over() and not map.is_all_read() {
+    invariant every Scan.read_pages(_, first, end) returned _ {
+      first < end and every other in first..end { map.was_read(other) }
     }
 
+    entry = next_unread(edit scan, edit walk, map) else break
     page = entry.place.page
-    if page >= scanner.map.page_count { fail scans.stray(entry) }
-    if not scanner.map.was_read(page) {
-      run = scanner.map.take_run(page, speed.run_length)
-      work.strides.push(Stride { run, run_length: speed.run_length })
-      speed.observe(scanner.read_run(entry, run, edit work, emit))
-    } else if query.is_sorted {
-      // Every earlier entry has had its turn, so this one's row is the least of those held.
-      held = scanner.held_rows.pop(edit work.spill_traffic) else fail scans.stray(entry)
-      if held.entry != entry { fail scans.stray(entry) }
-      emit(held.row)
-    }
+    if page >= map.page_count { fail scans.stray(entry.place) }
+    run = map.take_run(page, speed.run_length)
+    sighting = read_run(edit scan, edit map, entry, run)
+    scan.work.strides.push(Stride {
+      run,
+      run_length: speed.run_length,
+      matching_pages: sighting.matching_pages,
+    })
+
+    speed.observe(sighting)
   }
 
-  while scanner.held_rows.pop(edit work.spill_traffic) is some(held) { emit(held.row) }
+  scan.release_all()
 }

@@ -15,12 +15,11 @@ import cursor
 import file_changes { Writer }
 import io
 import ./btree { Builder, Files, Tree, Walk }
+import ./buffers
 import ./entries { Entry, Place }
 import ./holding { Held, Holding, Space }
-import ./pages { Damaged, Head, Meter, PageSize }
+import ./pages { Damaged, Meter, PageSize }
 import ./schema { Column, Range }
-
-const max_read_bytes = 1 << 20
 
 // What's chosen when a table is created.
 pub data Layout { columns: List<Column>, indexed: List<Size>, page_size: PageSize }
@@ -154,44 +153,39 @@ pub fn Table.walk(self, column: Size, range: Range, edit meter: Meter) -> Walk {
   Walk(@base_tree(index), @catalog.trees[index], @index_files, @page_size(), range, edit meter)
 }
 
-fn each_row_on<E>(page: Size, contents: [u8], visit: fn(Place, [u8]) fails E) {
-  var rows = cursor.new(contents), slot: Size = 0
-  while not rows.is_at_end() {
-    row = rows.length_prefixed() catch _ { fail Damaged { what: "the rows of page {page}" } }
-    visit(Place { page, slot }, row)
-    slot += 1
+pub fn damaged_rows(page: Size) -> Damaged { Damaged { what: "the rows of page {page}" } }
+
+pub inline fn each_row_on<E>(page: Size, contents: [u8], visit: fn(Place, [u8]) fails E) {
+  var at: Size = 0, slot: Size = 0
+  while at < contents.size {
+    span = buffers.span_at(contents, at) else fail damaged_rows(page)
+    visit(Place { page, slot }, contents[span.start..span.end])
+    (at, slot) = (span.end, slot + 1)
   }
 }
 
-// Reads the pages in `first..end`, and visits each of their rows in order.
-pub fn Table.read_pages<E>(
-  self,
-  first: Size,
-  end: Size,
-  edit head: Head,
-  edit meter: Meter,
-  visit: fn(Place, [u8]) fails E,
-) {
+// Reads the pages in `first..end` at once, and visits each one's contents until that gives false.
+pub fn Table.read_pages<E>(self, first: Size, end: Size, visit: fn(Size, [u8]) -> Bool fails E) {
   require first <= end <= @page_count()
 
   page_size = @page_size()
-  full_end = min(end, @catalog.full_pages)
-  var page = first
-  while page < full_end {
-    count = min(full_end - page, max_read_bytes.ceil_div(page_size))
-    head.transfer(page, count, edit meter)
-    blocks = @rows_file.read_exact(page * page_size, count * page_size)
-      else fail pages.damaged_page(@rows_file, page)
-    for block in blocks.chunks(page_size) {
-      contents = pages.unseal(page, block) else fail pages.damaged_page(@rows_file, page)
-      each_row_on(page, contents, visit)
-      page += 1
-    }
+  full_count = min(end, @catalog.full_pages) - first
+  blocks = if full_count > 0 {
+    @rows_file.read_exact(first * page_size, full_count * page_size)
+      else fail pages.damaged_page(@rows_file, first)
+  } else {
+    List<u8>()
   }
 
-  if page < end {
-    head.transfer(page, 1, edit meter)
-    each_row_on(page, @catalog.last_page, visit)
+  for page in first..end {
+    contents = if page < @catalog.full_pages {
+      pages.unseal(page, blocks.chunk(page - first, page_size))
+        else fail pages.damaged_page(@rows_file, page)
+    } else {
+      @catalog.last_page[..]
+    }
+
+    if not visit(page, contents) { return }
   }
 }
 

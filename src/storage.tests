@@ -2,7 +2,7 @@ import io
 import system { FakeDisk }
 import ./entries { Entry }
 import ./holding { Space }
-import ./pages { Damaged, Head, Meter }
+import ./pages { Damaged, Meter }
 import ./schema { Column, Range }
 
 with Fs, Disk, FileInfo, FileControl = FakeDisk.new()
@@ -23,13 +23,19 @@ fn insert_titles(titles: [Text]) {
   insert.commit()
 }
 
+fn each_row(media: Table, first: Size, end: Size, visit: fn(Place, [u8])) {
+  media.read_pages(first, end, (page, contents) => {
+    each_row_on(page, contents, visit)
+    true
+  })
+}
+
 fn titles_in(media: Table) -> List<Text> {
-  var titles = List<Text>(), head = Head.new(), meter = Meter {}
-  media.read_pages(0, media.page_count(), edit head, edit meter, (_, row) => {
+  var titles = List<Text>()
+  each_row(media, 0, media.page_count(), (_, row) => {
     titles.append(schema.decode_row(media.columns(), row) else panic("it's a row"))
   })
 
-  expect meter == Meter { pages: media.page_count(), seeks: min(media.page_count(), 1) }
   titles
 }
 
@@ -47,8 +53,8 @@ fn check_inserts(batches: [List<TitleSize>]) {
   expect media.catalog.row_count == expected.size
 
   // The index has an entry for each row, with that row's key and place.
-  var entries = List<Entry>(), head = Head.new(), meter = Meter {}
-  media.read_pages(0, media.page_count(), edit head, edit meter, (place, _) => {
+  var entries = List<Entry>(), meter = Meter {}
+  each_row(media, 0, media.page_count(), (place, _) => {
     entries.push(Entry { key: expected[entries.size].bytes, place })
   })
 
@@ -137,9 +143,9 @@ test "reading some pages asks the disk for just those" {
   first = each(0..6)
   end = each(first + 1..=7)
 
-  var head = Head.new(), meter = Meter {}, visited = List<Int>()
+  var visited = List<Int>()
   calls_before = Disk.read_at.calls.size
-  media.read_pages(first, end, edit head, edit meter, (place, _) => visited.push(place.page))
+  each_row(media, first, end, (place, _) => visited.push(place.page))
   expect visited == List.filled_by(end - first, at => first + at)
 
   // The seventh page isn't full, so it came with the catalog.

@@ -1,0 +1,141 @@
+// Finds the matches in a stretch of the table. A long one is cut into pieces, which the cores
+// share.
+import cores
+import ./buffers
+import ./entries { Entry, Place }
+import ./holding { Held }
+import ./keys
+import ./output { Lines, Output }
+import ./page_map { Run }
+import ./pages { Damaged }
+import ./scans { Query }
+import ./schema { Range }
+import ./storage { Table }
+
+// A scan with a limit reads this much at a time, on one core, so that it can stop.
+const limited_piece_bytes = 1 << 20
+
+// Handing out fewer pieces than this takes longer than it saves.
+const fewest_shared_pieces = 4
+
+// What to look for.
+pub data Sieve {
+  query: Query,
+  output: Output,
+  last_wanted: Entry? = none,  // Rows that come after it in index order don't match.
+  pointed_to: Entry? = none,   // the index entry that led here, whose row needn't be held
+}
+
+// What some pages had.
+pub data Found {
+  pages: Size = 0,  // how many were read
+  printed: Size = 0,
+  held: List<Held> = [],
+  matching_pages: List<Size> = [],  // These three are only for a stretch that an entry led to.
+  has_entry: Bool = false,
+  has_second_match: Bool = false,  // on the entry's page
+}
+
+// The first eight bytes of the keys in a range are from `low` to `low + width`.
+data Window { low: u64, width: u64 }
+
+fn window_of(range: Range) -> Window {
+  low = range.from.map(key => keys.word_of(key)) else 0
+  high = range.to.map(key => keys.word_of(key)) else u64.max_value()
+  Window { low, width: max(high, low) - low }
+}
+
+inline fn Window.has(self, key: [u8], range: Range) -> Bool {
+  offset = keys.word_of(key) -% @low
+  offset <= @width and (0 < offset < @width or range.has(key))
+}
+
+// Reads one piece, and stops once it has `room` lines.
+fn Sieve.sift(self, source: Table, piece: Run, room: Size?) -> (Found, Lines) {
+  var found = Found { pages: piece.end - piece.first }, lines = Lines {}
+  window = window_of(@query.range)
+  column = @query.column
+  source.read_pages(piece.first, piece.end, (page, contents) => {
+    var at: Size = 0, next_slot: Size = 0, matches: Size = 0
+    while at < contents.size and lines.count != room {
+      span = buffers.span_at(contents, at) else fail storage.damaged_rows(page)
+      row = contents[span.start..span.end]
+      place = Place { page, slot: next_slot }
+      (at, next_slot) = (span.end, next_slot + 1)
+      key = schema.cell_at(row, column) else fail Damaged { what: "a row of page {page}" }
+      if not window.has(key, @query.range) { continue }
+      if @last_wanted is some(last) and (last.key[..], last.place) < (key, place) { continue }
+
+      matches += 1
+      if @pointed_to is some(entry) and entry.place == place {
+        if key != entry.key { fail scans.stray(place) }
+        found.has_entry = true
+      } else if @query.is_sorted {
+        found.held.push(Held { entry: Entry { key, place }, row })
+        continue
+      }
+
+      lines.add(@output, source.columns(), row)
+    }
+
+    if @pointed_to is some(entry) and matches > 0 {
+      found.matching_pages.push(page)
+      if page == entry.place.page and matches > 1 { found.has_second_match = true }
+    }
+
+    lines.count != room
+  })
+
+  found.printed = lines.count
+  (found, lines)
+}
+
+// Adds what some later pages had.
+pub fn Found.add(edit self, take later: Found) {
+  @pages += later.pages
+  @printed += later.printed
+  @held.append(take later.held)
+  @matching_pages.extend(later.matching_pages)
+  @has_entry = @has_entry or later.has_entry
+  @has_second_match = @has_second_match or later.has_second_match
+}
+
+// Cuts the pages into stretches of about `bytes` each.
+pub fn pieces_of(whole: Run, bytes: Size, page_size: Size) -> List<Run> {
+  length = bytes.ceil_div(page_size)
+  List.filled_by((whole.end - whole.first).ceil_div(length), at => {
+    first = whole.first + at * length
+    Run { first, end: min(first + length, whole.end) }
+  })
+}
+
+// Reads the pages in order, and prints the matches that needn't be held, up to `room` of them.
+pub fn Sieve.read(self, source: Table, stretch: Run, piece_bytes: Size, room: Size?) -> Found {
+  pieces = pieces_of(
+    stretch,
+    if room is none { piece_bytes } else { limited_piece_bytes },
+    source.page_size(),
+  )
+  if room is none and pieces.size >= fewest_shared_pieces {
+    return cores.fold(
+      pieces,
+      :in_order,
+      Found {},
+      piece => @sift(source, piece, none),
+      (edit all, take part) => {
+        part.1.print()
+        all.add(take part.0)
+      },
+    )
+  }
+
+  var all = Found {}
+  for piece in pieces {
+    (found, lines) = @sift(source, piece, room.map(rows => rows - all.printed))
+    lines.print()
+    all.add(found)
+    if all.printed == room { break }
+  }
+
+  all
+}

@@ -1,6 +1,7 @@
 // The ways to find the rows whose cell in one column is in a range.
 import ./entries { Place }
 import ./holding { Holding, Space }
+import ./index_scan
 import ./output { Lines, Output }
 import ./page_map { Run }
 import ./pages { Damaged, Head, Meter }
@@ -85,41 +86,15 @@ fn Scan.read_table(edit self) {
   @release_all()
 }
 
-// Fetches the row of each index entry in turn. It only keeps the page that it's on.
-fn Scan.follow_index(edit self) {
-  query = @sieve.query
-  var walk = @source.walk(query.column, query.range, edit @work.index_reads)
-  var current_page: Size? = none, rows = List<List<u8>>()
-  while not @is_over() and walk.next(@source.index_files, edit @work.index_reads) is some(entry) {
-    page = entry.place.page
-    if page >= @source.page_count() { fail stray(entry.place) }
-    if current_page != page {
-      rows.clear()
-      @head.transfer(page, 1, edit @work.table_reads)
-      @source.read_pages(page, page + 1, (_, contents) => {
-        storage.each_row_on(page, contents, (_, row) => rows.push(row))
-        true
-      })
-
-      current_page = page
-    }
-
-    row = rows.get(entry.place.slot) else fail stray(entry.place)
-    if schema.cell_at(row, query.column) != entry.key { fail stray(entry.place) }
-    @print_row(row)
-  }
-}
-
 // Passes each matching row to the output, up to the query's limit.
 pub fn run(method: Method, source: Table, query: Query, space: Space, output: Output) -> Work {
   if query.limit == 0 { return Work {} }
-  held_rows = Holding(space, source.page_size())
-  var scan = Scan { source, space, sieve: Sieve { query, output }, held_rows }
-  match method {
-    :smooth => smooth.follow_index(edit scan)
-    :index => scan.follow_index()
-    :table => scan.read_table()
+  if method is :index {
+    return index_scan.run(source, query, space.piece_bytes, output)
   }
 
+  held_rows = Holding(space, source.page_size())
+  var scan = Scan { source, space, sieve: Sieve { query, output }, held_rows }
+  if method is :smooth { smooth.follow_index(edit scan) } else { scan.read_table() }
   take scan.work
 }

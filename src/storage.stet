@@ -100,6 +100,7 @@ pub fn create(folder: Path, layout: Layout) {
 pub type Table {
   pub readonly catalog: Catalog,
   pub readonly index_files: Files,
+  folder: Path,
   rows_file: io.File,
 }
 
@@ -131,7 +132,7 @@ pub fn open(folder: Path) -> Table {
   rows_file = io.open(rows_path(folder))
   stored_pages = rows_file.size() / catalog.layout.page_size
   if stored_pages < catalog.full_pages { fail pages.damaged_page(rows_file, stored_pages) }
-  Table { catalog, index_files, rows_file }
+  Table { catalog, index_files, folder, rows_file }
 }
 
 pub fn Table.columns(self) -> [Column] { @catalog.layout.columns }
@@ -164,14 +165,32 @@ pub inline fn each_row_on<E>(page: Size, contents: [u8], visit: fn(Place, [u8]) 
   }
 }
 
+// Cores that read many single pages through one open file hold each other up, so each can have its
+// own. This is none if the file can't be opened again, as when the table has been moved.
+pub fn Table.reopen_rows(self) -> io.File? {
+  file = io.open(rows_path(@folder)) catch _ { return none }
+  if file.stat().is_same_file(@rows_file.stat()) { file } else { none }
+}
+
 // Reads the pages in `first..end` at once, and visits each one's contents until that gives false.
 pub fn Table.read_pages<E>(self, first: Size, end: Size, visit: fn(Size, [u8]) -> Bool fails E) {
+  @read_pages_by(none, first, end, visit)
+}
+
+pub fn Table.read_pages_by<E>(
+  self,
+  own_file: io.File?,
+  first: Size,
+  end: Size,
+  visit: fn(Size, [u8]) -> Bool fails E,
+) {
   require first <= end <= @page_count()
 
   page_size = @page_size()
   full_count = min(end, @catalog.full_pages) - first
   blocks = if full_count > 0 {
-    @rows_file.read_exact(first * page_size, full_count * page_size)
+    file = if own_file is some(own) { own } else { @rows_file }
+    file.read_exact(first * page_size, full_count * page_size)
       else fail pages.damaged_page(@rows_file, first)
   } else {
     List<u8>()

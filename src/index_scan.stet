@@ -1,0 +1,95 @@
+// The plain index scan. It fetches the row of each entry in turn, and only keeps the page that it's
+// on. The cores take stretches of the index, which begin where it moves to another page.
+import ./btree { Walk }
+import ./buffers { Buffer, Span }
+import ./entries { Place, Stored }
+import ./output { Lines, Output }
+import ./pages { Head }
+import ./scans { Query, Work }
+import ./storage { Table }
+import ./streaming
+import ./schema
+
+// What an entry adds to a stretch's work, in terms of the bytes that could be read in that time.
+const entry_cost = 128
+
+// A stretch of the index.
+type Lookups { keys: Buffer = Buffer(), entries: List<Stored> = [] }
+
+type Progress { walk: Walk, work: Work, head: Head = Head.new() }
+
+// Takes the next stretch, and counts the pages that it will read.
+fn Progress.next(edit self, source: Table, limit: Size?, piece_bytes: Size) -> Lookups? {
+  var lookups = Lookups {}, cost = 0, page: Size? = none
+  if @work.rows == limit { return none }
+  _ = @walk.pass_while(source.index_files, edit @work.index_reads, (key, place) => {
+    if place.page != page {
+      if cost >= 4 * piece_bytes and page is not none { return false }
+      @head.transfer(place.page, 1, edit @work.table_reads)
+      cost += source.page_size()
+      page = place.page
+    }
+
+    key_start = lookups.keys.size
+    lookups.keys.add(key)
+    lookups.entries.push(Stored { key_start, key_end: lookups.keys.size, place })
+    cost += entry_cost
+    @work.rows += 1
+    @work.rows != limit
+  })
+
+  if lookups.entries.is_empty() { none } else { lookups }
+}
+
+// Finds a row in a page. `spans` has the page's first rows, as far as they've been needed.
+inline fn row_at(contents: [u8], place: Place, edit spans: List<Span>) -> [u8] {
+  from contents
+
+  var at = spans.last()?.end else 0
+  for _ in spans.size..=place.slot {
+    if at == contents.size { fail scans.stray(place) }
+    span = buffers.span_at(contents, at) else fail storage.damaged_rows(place.page)
+    spans.push(span)
+    at = span.end
+  }
+
+  contents[spans[place.slot].start..spans[place.slot].end]
+}
+
+fn Lookups.fetch(self, source: Table, column: Size, output: Output) -> Lines {
+  var lines = Lines {}, spans = List<Span>()
+  own_file = source.reopen_rows()
+  for on_page in @entries.chunks_by(entry => entry.place.page) {
+    first = on_page[0].place
+    if first.page >= source.page_count() { fail scans.stray(first) }
+    source.read_pages_by(own_file, first.page, first.page + 1, (_, contents) => {
+      spans.clear()
+      for entry in on_page {
+        row = row_at(contents, entry.place, edit spans)
+        if schema.cell_at(row, column) != entry.key_in(@keys.contents()) {
+          fail scans.stray(entry.place)
+        }
+
+        lines.add(output, source.columns(), row)
+      }
+
+      true
+    })
+  }
+
+  lines
+}
+
+pub fn run(source: Table, query: Query, piece_bytes: Size, output: Output) -> Work {
+  var work = Work {}
+  walk = source.walk(query.column, query.range, edit work.index_reads)
+  (_, done) = streaming.fold(
+    Progress { walk, work },
+    (edit progress) => progress.next(source, query.limit, piece_bytes),
+    0,
+    (take lookups) => lookups.fetch(source, query.column, output),
+    (edit _total, take lines) => lines.print(),
+  )
+
+  done.work
+}

@@ -5,17 +5,40 @@ pub inline fn word_of(key: [u8]) -> u64 {
   if key.size >= 8 { key.load_be64(0) } else { key.load_le64_padded().swap_bytes() }
 }
 
-pub inline fn is_less(a: [u8], b: [u8]) -> Bool {
-  if a.size >= 8 and b.size >= 8 {
-    if a.load_be64(0) != b.load_be64(0) { return a.load_be64(0) < b.load_be64(0) }
-    if b.size == 8 { return false }
+pub type Order = less | equal | greater
+
+pub inline fn compare(a: [u8], b: [u8]) -> Order {
+  (a_word, b_word) = (word_of(a), word_of(b))
+  if a_word != b_word {
+    return if a_word < b_word { :less } else { :greater }
   }
 
-  a.less(b)
+  if a.size == b.size and a.size <= 16 {
+    if a.size <= 8 { return :equal }
+    (a_end, b_end) = (a.load_be64(a.size - 8), b.load_be64(b.size - 8))
+    return if a_end < b_end { :less } else if a_end == b_end { :equal } else { :greater }
+  }
+
+  if a.less(b) { :less } else if a == b { :equal } else { :greater }
 }
+
+pub inline fn is_less(a: [u8], b: [u8]) -> Bool { compare(a, b) is :less }
 
 test "keys compare as their bytes do" (start: List<u8>, a: List<u8>, b: List<u8>) {
   (first, second) = (start + a, start + b)
   expect is_less(first, second) == first.less(second)
+  expect (compare(first, second) is :equal) == (a == b)
   if word_of(first) < word_of(second) { expect first.less(second) }
+}
+
+test "keys of one size differ at any byte" {
+  for size in 1..20 {
+    for at in 0..size {
+      key = List.filled(size, u8(5))
+      var greater = List.filled_by(size, other => if other < at { u8(5) } else { 0 })
+      greater[at] = 6
+      expect compare(key, greater) is :less and compare(greater, key) is :greater
+      expect compare(key, key) is :equal
+    }
+  }
 }

@@ -4,6 +4,7 @@
 // above them has an entry for each child, with the child's greatest key and its page.
 import file_changes { Writer }
 import io
+import ./buffers { Buffer }
 import ./entries { Entry, Place, Stored }
 import ./keys
 import ./pages { Head, Meter, PageSize }
@@ -20,7 +21,7 @@ pub type Builder {
   out: Writer,
   page_size: PageSize,
   unwritten: List<u8> = [],  // whole nodes
-  node: List<u8> = [],
+  node: Buffer = Buffer(),
   count: Size = 0,    // the entries in the node
   last_at: Size = 0,  // where the last of them starts
   parents: List<Entry> = [],
@@ -29,28 +30,43 @@ pub type Builder {
 pub fn Builder.new(take out: Writer, page_size: PageSize) -> Builder { Builder { out, page_size } }
 fn Builder.next_page(self) -> Size { (@out.position() + @unwritten.size) / @page_size }
 
-// Adds an entry, which has to come after the earlier ones in index order.
-pub inline fn Builder.add(edit self, key: [u8], place: Place) {
-  var start = @node.size
-  entries.put(edit @node, key, place)
-
-  // A node takes two entries however long they are, or the levels might never narrow to a root.
-  if @node.size > @page_size - pages.header_size and @count >= 2 {
-    @end_node(start)
-    start = 0
-  }
-
-  @last_at = start
-  @count += 1
+// A node takes two entries however long they are, or the levels might never narrow to a root.
+inline fn Builder.has_room(self, size: Size) -> Bool {
+  size <= @page_size - pages.header_size or @count < 2
 }
 
-// Makes a node of the entries before `end`.
-fn Builder.end_node(edit self, end: Size) {
+// Adds an entry, which has to come after the earlier ones in index order.
+pub inline fn Builder.add(edit self, key: [u8], place: Place) {
+  if not @has_room(@node.size + entries.size_of(key, place)) { @end_node() }
+  @last_at = @node.size
+  @count += 1
+  entries.put(edit @node, key, place)
+}
+
+// Does the same for entries that are already encoded. They begin at `start`, and have these ends.
+pub fn Builder.add_encoded(edit self, bytes: [u8], start: Size, ends: [Size]) {
+  var copied = start, at = start
+  for end in ends {
+    if not @has_room(@node.size + end - copied) {
+      @node.add(bytes[copied..at])
+      copied = at
+      @end_node()
+    }
+
+    @last_at = @node.size + at - copied
+    @count += 1
+    at = end
+  }
+
+  @node.add(bytes[copied..at])
+}
+
+fn Builder.end_node(edit self) {
   page = @next_page()
-  (last, _) = entries.stored_at(@node, @last_at) else panic("a node has an entry")
-  @parents.push(Entry { key: last.key_in(@node), place: Place { page, slot: 0 } })
-  pages.put_block(edit @unwritten, page, @node[..end], @page_size)
-  @node.remove_range(0, end)
+  (last, _) = entries.stored_at(@node.contents(), @last_at) else panic("a node has an entry")
+  @parents.push(Entry { key: last.key_in(@node.contents()), place: Place { page, slot: 0 } })
+  pages.put_block(edit @unwritten, page, @node.contents(), @page_size)
+  @node.clear()
   @count = 0
   if @unwritten.size >= write_size {
     @out.add(@unwritten)
@@ -60,7 +76,7 @@ fn Builder.end_node(edit self, end: Size) {
 
 // Returns the entries for the level above.
 fn Builder.end_level(edit self) -> List<Entry> {
-  if @count > 0 { @end_node(@node.size) }
+  if @count > 0 { @end_node() }
   @parents.take()
 }
 

@@ -1,6 +1,9 @@
 // A row's entry in an index. Entries sort by key, and then by place, which is index order.
-import cursor { Cursor }
+import cursor
 import leb128
+import ./buffers { Buffer, varint_size }
+import ./keys
+import ./pages { PageSize }
 
 // Where a row is stored. A row that was inserted later has a greater place.
 pub data Place { page: Size, slot: Size }
@@ -9,18 +12,46 @@ pub data Entry { key: List<u8>, place: Place }
 Place is Ordered
 Entry is Ordered
 
-pub inline fn put(edit out: List<u8>, key: [u8], place: Place) {
-  cursor.put_length_prefixed(edit out, key)
-  leb128.put(edit out, u64(place.page))
-  leb128.put(edit out, u64(place.slot))
+// A place as one number, in the same order. A page has fewer rows than bytes.
+pub inline fn Place.address(self, page_size: PageSize) -> u64 { u64(@page * page_size + @slot) }
+
+pub inline fn Place.at(address: u64, page_size: PageSize) -> Place {
+  Place { page: Int(address / u64(page_size)), slot: Int(address % u64(page_size)) }
 }
 
-pub fn Entry.write(self, edit out: List<u8>) { put(edit out, @key, @place) }
+pub inline fn put(edit node: Buffer, key: [u8], place: Place) {
+  node.add_with(key.size + 3 * leb128.max_size, (edit out) => {
+    key_end = buffers.store(edit out, buffers.store_varint(edit out, 0, key.size), key)
+    buffers.store_varint(edit out, buffers.store_varint(edit out, key_end, place.page), place.slot)
+  })
+}
 
-pub fn Entry.read(edit input: Cursor) -> Entry {
-  key = input.length_prefixed()
-  page = input.varint_size()
-  Entry { key, place: Place { page, slot: input.varint_size() } }
+pub inline fn size_of(key: [u8], place: Place) -> Size {
+  varint_size(key.size) + key.size + varint_size(place.page) + varint_size(place.slot)
+}
+
+// Stands for a set of entries, so that two sets can be compared without keeping either.
+pub data Tally { count: Size = 0, checksum: u64 = 0 }
+
+inline fn mixed(a: u64, b: u64) -> u64 {
+  product = (a ^ b) *% 0x9e37_79b9_7f4a_7c15
+  product ^ (product >> 32)
+}
+
+pub inline fn Tally.add(edit self, key: [u8], address: u64) {
+  var hash = mixed(address, u64(key.size) <<% 40), at: Size = 0
+  while at + 8 < key.size {
+    hash = mixed(hash, key.load_le64(at))
+    at += 8
+  }
+
+  @count += 1
+  @checksum = @checksum +% mixed(hash, keys.word_of(key.last_items(8)))
+}
+
+pub fn Tally.join(edit self, other: Tally) {
+  @count += other.count
+  @checksum = @checksum +% other.checksum
 }
 
 // An entry whose key is left where it is in a node.

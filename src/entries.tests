@@ -1,3 +1,17 @@
+import cursor { Cursor }
+
+fn Entry.write(self, edit out: List<u8>) {
+  var node = Buffer()
+  put(edit node, @key, @place)
+  out.extend(node.contents())
+}
+
+fn Entry.read(edit input: Cursor) -> Entry {
+  key = input.length_prefixed()
+  page = input.varint_size()
+  Entry { key, place: Place { page, slot: input.varint_size() } }
+}
+
 // Numbers whose varints have each length.
 fn varied(bits: u64, shift: u8) -> Size { Int((bits >> 8) >> (shift % 56)) }
 

@@ -1,149 +1,209 @@
-// Holds rows until their turn comes. It's a priority queue that spills to disk.
+// Holds rows until their turn comes, and spills them to disk if they outgrow their allowance.
 //
-// When the rows in memory outgrow their allowance, they're written in order to a temporary file.
-// The least row is then either in memory, or at the front of one of those files. The files have no
+// The rows are kept in sorted segments, which are merged as they're released. The files have no
 // names, so they go away however the program ends.
-import cursor
+import cores
 import file_changes
 import io
-import ./entries { Entry }
-import ./pages { Head, Meter, PageSize }
+import ./buffers { Buffer }
+import ./pages { Meter, PageSize }
+import ./records { Item }
+import ./segments { Merge, Segment, Spill }
+import ./streaming
 
-// Each open file keeps a page in memory, so this many of one generation are merged into one.
-const merge_width = 16
-
-// About what a held row takes in memory, beyond its own bytes.
-const row_overhead = 96
+// Only one core at a time can write to a file, so the spills are dealt out to several.
+const file_count = 4
 
 // The rows in memory take at most `memory` bytes, and the rest spill to files in `spill_folder`.
 // A core works on about `piece_bytes` at a time.
 pub data Space { memory: Size, spill_folder: Path, piece_bytes: Size = 256 << 10 }
 
-pub data Held { entry: Entry, row: List<u8> }
+// Rows on their way to being held.
+pub type Batch = loose(List<u8>) | sorted(List<u8>)
 
-fn is_before(a: Held, b: Held) -> Bool { a.entry < b.entry }
-fn Held.footprint(self) -> Int { @entry.key.size + @row.size + row_overhead }
-
-// A sorted file of rows, which is read from the front.
-type Spill {
-  file: io.File,
-  page_size: PageSize,
-  generation: Size,  // how many merges its rows have been through
-  page_count: Size = 0,
-  next_page: Size = 0,
-  head: Head = Head.new(),
-  buffer: Deque<Held> = Deque(),  // This is only empty once the file is used up.
+fn sorted_blocks(bytes: [u8], page_size: PageSize) -> List<u8> {
+  seed = Int(records.address_at(bytes, 0))
+  var blocks = segments.pack(bytes, records.in_order(bytes), page_size, seed)
+  segments.seal(edit blocks, 0)
+  blocks
 }
 
-fn Spill.front(self) -> read Held { @buffer[0] }
-fn is_spill_before(a: Spill, b: Spill) -> Bool { is_before(a.front(), b.front()) }
-
-fn Spill.write_block(edit self, contents: [u8], edit meter: Meter) {
-  block = pages.padded_block(@page_count, contents, @page_size)
-  @file.write_at(@page_count * @page_size, block)
-  @head.transfer(@page_count, block.size / @page_size, edit meter)
-  @page_count += block.size / @page_size
-}
-
-fn Spill.refill(edit self, edit meter: Meter) {
-  if not @buffer.is_empty() or @next_page == @page_count { return }
-  block = pages.read_block(@file, @page_size, @next_page)
-  @head.transfer(@next_page, block.next_page - @next_page, edit meter)
-  var input = cursor.new(block.contents)
-  while not input.is_at_end() {
-    @buffer.push_back(Held { entry: Entry.read(edit input), row: input.length_prefixed() })
+// Sorts some records on the core that found them, if there are enough for a segment of their own.
+pub fn Space.batch_of(self, take bytes: List<u8>, page_size: PageSize) -> Batch {
+  if bytes.size > @piece_bytes / 2 {
+    :sorted(sorted_blocks(bytes, page_size))
+  } else {
+    :loose(bytes)
   }
-
-  @next_page = block.next_page
-}
-
-// Writes the rows that `next` gives, of which there must be at least one, in order.
-fn write_spill<E>(
-  folder: Path,
-  page_size: PageSize,
-  generation: Size,
-  edit meter: Meter,
-  next: fn(edit Meter) -> Held? fails E,
-) -> Spill {
-  var spill = Spill { file: file_changes.create_unnamed(folder), page_size, generation }
-  var contents = List<u8>()
-  while next(edit meter) is some(held) {
-    start = contents.size
-    held.entry.write(edit contents)
-    cursor.put_length_prefixed(edit contents, held.row)
-    if start > 0 and contents.size > page_size - pages.header_size {
-      spill.write_block(contents[..start], edit meter)
-      contents.remove_range(0, start)
-    }
-  }
-
-  spill.write_block(contents, edit meter)
-  spill.refill(edit meter)
-  spill
-}
-
-fn pop_least(edit spills: Heap<Spill>, edit meter: Meter) -> Held? {
-  var spill = try spills.pop(is_spill_before)
-  least = spill.buffer.pop_front()
-  spill.refill(edit meter)
-  if not spill.buffer.is_empty() { spills.push(spill, is_spill_before) }
-  least
 }
 
 pub type Holding {
   space: Space,
   page_size: PageSize,
-  in_memory: Heap<Held> = Heap(),
-  footprint: Int = 0,
-  spills: Heap<Spill> = Heap(),
+  pub readonly traffic: Meter = Meter {},
+  loose: Buffer = Buffer(),
+  held: List<Segment> = [],
+  files: List<io.File> = [],
+  file_sizes: [Size; file_count] = [0; file_count],
 }
 
 pub fn Holding.new(space: Space, page_size: PageSize) -> Holding { Holding { space, page_size } }
 
-pub fn Holding.push(edit self, take held: Held, edit meter: Meter) {
-  @footprint += held.footprint()
-  @in_memory.push(held, is_before)
-  if @footprint > @space.memory { @spill(edit meter) }
+pub fn Holding.push(edit self, take batch: Batch) {
+  match take batch {
+    :sorted(blocks) => @held.push(Segment(blocks))
+    :loose(bytes) => {
+      @loose.add(bytes)
+      if @loose.size >= 2 * @space.piece_bytes { @sort_loose() }
+    }
+  }
 }
 
-// Removes the row that comes first in index order.
-pub fn Holding.pop(edit self, edit meter: Meter) -> Held? {
-  is_on_disk = @spills.peek() is some(spill)
-    and not (@in_memory.peek() is some(first) and is_before(first, spill.front()))
-  if is_on_disk { return pop_least(edit @spills, edit meter) }
-  least = try @in_memory.pop(is_before)
-  @footprint -= least.footprint()
-  least
+// Makes a segment of the loose rows. It takes in any small ones, or they'd pile up.
+fn Holding.sort_loose(edit self) {
+  if @loose.size == 0 { return }
+  while @held.last() is some(last)
+      and last.spill is none
+      and last.footprint() <= min(2 * @loose.size, @space.piece_bytes / 8) {
+    @held.remove(@held.size - 1).unpack(edit @loose)
+  }
+
+  @held.push(Segment(sorted_blocks(@loose.contents(), @page_size)))
+  @loose.clear()
 }
 
-fn Holding.spill(edit self, edit meter: Meter) {
-  var rows = replace(edit @in_memory, Heap()).into_list()
-  rows.sort_with((a, b) => is_before(b, a))
-  @footprint = 0
-  spill = write_spill(@space.spill_folder, @page_size, 0, edit meter, (edit _reads) => rows.pop())
-  @spills.push(spill, is_spill_before)
+fn Holding.footprint(self) -> Int { @loose.size + @held.sum(segment => segment.footprint()) }
 
+// Spills rows until the rest are within the allowance.
+pub fn Holding.make_room(edit self) {
+  if @footprint() <= @space.memory { return }
+  @sort_loose()
+
+  // The latest segments go first, since they're still in the cache. A few more than have to go
+  // make the next spill worth its cost.
+  var excess = @footprint() - max(@space.memory - 4 * @space.piece_bytes, 0), chosen = List<Size>()
+  for at, segment in reverse @held {
+    if excess > 0 and segment.spill is none {
+      chosen.push(at)
+      excess -= segment.footprint()
+    }
+  }
+
+  @spill(chosen)
   var generation: Size = 0
-  while @spills.unordered().count(other => other.generation == generation) >= merge_width {
-    @merge(generation, edit meter)
+  while @held.count(segment => segment.spill?.generation == generation) >= @merge_width() {
+    @merge(generation)
     generation += 1
   }
 }
 
-fn Holding.merge(edit self, generation: Size, edit meter: Meter) {
-  var merging = Heap<Spill>()
-  for spill in take replace(edit @spills, Heap()).into_list() {
-    edit heap = if spill.generation == generation { merging } else { @spills }
-    heap.push(spill, is_spill_before)
+// Each spill keeps up to a page in memory, so this many of one generation are merged into one.
+fn Holding.merge_width(self) -> Size { (16 * @space.piece_bytes / @page_size).clamp(16, 512) }
+
+fn Holding.open_files(edit self, count: Size) {
+  while @files.size < count {
+    @files.push(file_changes.create_unnamed(@space.spill_folder))
+  }
+}
+
+fn Holding.note_written(edit self, file: Size, size: Size) {
+  @file_sizes[file] += size
+  @traffic.pages += size.ceil_div(@page_size)
+  @traffic.seeks += Int(size > 0)
+}
+
+// A segment that's to be written, and where.
+data Write { segment: Size, file: Size, position: Size }
+
+fn Holding.spill(edit self, chosen: [Size]) {
+  @open_files(min(chosen.size, file_count))
+  if @held.all(segment => segment.spill is none) { @file_sizes.fill(0) }
+  var writes = List<Write>(), total = 0
+  for turn, segment in chosen {
+    (file, size) = (turn % file_count, @held[segment].later_blocks().size)
+    writes.push(Write { segment, file, position: @file_sizes[file] })
+    @note_written(file, size)
+    total += size
   }
 
-  merged = write_spill(
-    @space.spill_folder,
-    @page_size,
-    generation + 1,
-    edit meter,
-    (edit reads) => { pop_least(edit merging, edit reads) },
+  if writes.size > 1 and total >= 4 * @space.piece_bytes {
+    _ = cores.map(writes, write => @write(write))
+  } else {
+    for write in writes { @write(write) }
+  }
+
+  for write in writes {
+    @held[write.segment].note_spilled(write.file, write.position)
+  }
+}
+
+fn Holding.write(self, write: Write) {
+  blocks = @held[write.segment].later_blocks()
+  if not blocks.is_empty() { @files[write.file].write_at(write.position, blocks) }
+}
+
+// Merges the spills of one generation into a single one of the next.
+fn Holding.merge(edit self, generation: Size) {
+  var merging = List<Segment>()
+  for segment in take @held.take() {
+    edit list = if segment.spill?.generation == generation { merging } else { @held }
+    list.push(segment)
+  }
+
+  (page_size, slice_size, position) = (@page_size, @space.piece_bytes, @file_sizes[0])
+  (size, merge) = streaming.fold(
+    Merge(merging, @traffic, page_size, none),
+    (edit source) => source.next_slice(@files, slice_size),
+    0,
+    (take slice) => segments.pack(slice, records.in_order(slice), page_size, slice.size),
+    (edit written, take blocks) => {
+      segments.seal(edit blocks, written)
+      @files[0].write_at(position + written, blocks)
+      written += blocks.size
+    },
   )
 
-  @spills.push(merged, is_spill_before)
+  @traffic = merge.meter
+  @note_written(0, size)
+  spill = Spill { file: 0, position, next: 0, size, generation: generation + 1 }
+  @held.push(Segment.of_spill(spill, @files, page_size, edit @traffic))
+}
+
+// Takes out the rows that come before the record `until`, or all of them, a slice at a time. Any
+// core may `render` a slice from its records in index order, and the results are added in order.
+//
+// With `room`, it stops after that many rows, and those that are left can't be relied on.
+pub fn Holding.release<S: Owned, R: Copy + Owned, E: Copy>(
+  edit self,
+  take until: List<u8>?,
+  room: Size?,
+  take total: S,
+  render: concurrent fn([u8], [Item]) -> R fails E,
+  add: concurrent fn(edit S, take R) fails E,
+) -> S {
+  @sort_loose()
+  (sum, rest) = streaming.fold(
+    Release { merge: Merge(@held.take(), @traffic, @page_size, until), room },
+    (edit release) => release.next(@files, @space.piece_bytes),
+    total,
+    (take slice) => {
+      order = records.in_order(slice.bytes)
+      render(slice.bytes, order.first_items(slice.room else order.size))
+    },
+    add,
+  )
+
+  @traffic = rest.merge.meter
+  @held = (take rest.merge.segments).into_filtered(segment => not segment.is_used_up())
+  sum
+}
+
+type Release { merge: Merge, room: Size? }
+type Slice { bytes: List<u8>, room: Size? }
+
+fn Release.next(edit self, files: [io.File], size: Size) -> Slice? {
+  if @room == 0 { return none }
+  slice = Slice { bytes: try @merge.next_slice(files, size), room: @room }
+  @room = @room.map(rows => max(rows - records.count(slice.bytes), 0))
+  slice
 }

@@ -1,60 +1,119 @@
 import io
 import system { FakeDisk }
-import ./entries { Entry, Place }
-import ./pages { Meter }
+import ./pages { Damaged, Meter }
 
 with Fs, Disk, FileInfo, FileControl = FakeDisk.new()
 
-type Step = push(key: u8, row_size: u8) | pop
+data Held { key: u8, address: Size, row: List<u8> }
+type Step = push(List<(u8, u8)>) | release(before: u8)
 type Memory = Int where 0 <= it <= 1000
 
 fn holding_in(memory: Size) -> Holding {
   io.make_folders("spills")
-  Holding(Space { memory, spill_folder: "spills" }, 64)
+  Holding(Space { memory, spill_folder: "spills", piece_bytes: 64 }, 64)
 }
 
-fn held_at(slot: Size, key: u8, row_size: u8) -> Held {
-  entry = Entry { key: [key], place: Place { page: 0, slot } }
-  Held { entry, row: List.filled(row_size, key) }
+fn held_at(address: Size, key: u8, row_size: u8) -> Held {
+  Held { key, address, row: List.filled(row_size, key) }
+}
+
+fn bytes_of(rows: [Held]) -> List<u8> {
+  var bytes = Buffer()
+  for held in rows {
+    records.add(edit bytes, [held.key], u64(held.address), held.row)
+  }
+
+  bytes.into_list()
+}
+
+fn Holding.hold(edit self, rows: [Held]) {
+  @push(@space.batch_of(bytes_of(rows), 64))
+  @make_room()
+}
+
+fn Holding.released(edit self, before: u8?, room: Size? = none) -> List<Held> {
+  @release(
+    before.map(key => bytes_of([held_at(0, key, 0)])),
+    room,
+    List<Held>(),
+    (bytes, order) => order.map(item => Held {
+      key: records.key_at(bytes, item.start())[0],
+      address: Int(records.address_at(bytes, item.start())),
+      row: records.row_at(bytes, item.start()),
+    }),
+    (edit all, take rows) => all.append(rows),
+  )
 }
 
 test "rows come out as they would from a sorted list" (steps: List<Step>, memory: Memory) {
-  var holding = holding_in(memory), meter = Meter {}, model = List<Held>()
-  for slot, step in steps {
-    if step is :push(key, row_size) {
-      holding.push(held_at(slot, key, row_size), edit meter)
-      model.push(held_at(slot, key, row_size))
-      model.sort_by(held => held.entry.key[0])
-    } else {
-      expect holding.pop(edit meter) == if model.is_empty() { none } else { some(model.remove(0)) }
+  var holding = holding_in(memory), model = List<Held>(), address = 1
+  for step in steps {
+    match step {
+      :push(shapes) => {
+        rows = List.filled_by(shapes.size, at => held_at(address + at, shapes[at].0, shapes[at].1))
+        address += rows.size
+        holding.hold(rows)
+        model.extend(rows)
+        model.sort_by(held => held.key)
+      }
+      :release(before) => {
+        expect holding.released(before) == model.filter(held => held.key < before)
+        model.retain(held => held.key >= before)
+      }
     }
 
-    expect holding.in_memory.unordered().sum(held => held.footprint()) <= memory
+    expect holding.footprint() <= memory
   }
 
-  for held in model { expect holding.pop(edit meter) == held }
-  expect holding.pop(edit meter) is none
+  expect holding.released(none) == model
+  expect holding.held.is_empty()
 }
 
-test "merging keeps few files open, and leaves none behind" {
-  var holding = holding_in(0), meter = Meter {}
-  rows = List.filled_by(300, slot => held_at(slot, u8(slot * 37 % 101), 5))
-  for held in rows { holding.push(held, edit meter) }
+fn many_rows() -> List<Held> { List.filled_by(300, at => held_at(at, u8(at * 37 % 101), 5)) }
+
+test "merging keeps few spills open, and leaves no file behind" {
+  var holding = holding_in(0)
+  for held in many_rows() { holding.hold([held]) }
 
   // 300 is 256 + 2 * 16 + 12.
-  expect holding.spills.size == 1 + 2 + 12
+  expect holding.held.size == 1 + 2 + 12
   expect io.list_names("spills").is_empty()
-  for held in rows.sorted_by(row => row.entry.key[0]) { expect holding.pop(edit meter) == held }
+  expect holding.released(none) == many_rows().sorted_by(held => held.key)
+}
+
+test "a release stops when it has no more room" {
+  var holding = holding_in(each(0, 1 << 20))
+  for rows in many_rows().chunks(7) { holding.hold(rows) }
+  room = each(1, 2, 150, 300, 301)
+  expect holding.released(none, room) == many_rows().sorted_by(held => held.key).first_items(room)
 }
 
 test "rows that fit in memory cost no pages" {
-  var holding = holding_in(1000), meter = Meter {}
-  for slot in 0..5 { holding.push(held_at(slot, 1, 5), edit meter) }
-  expect meter == Meter {}
+  var holding = holding_in(1000)
+  for address in 0..5 { holding.hold([held_at(address, 1, 5)]) }
+  expect holding.released(none).size == 5 and holding.traffic == Meter {}
+}
+
+test "a spill's pages count once as they're written, and once as they're read" {
+  var holding = holding_in(0)
+  holding.hold(many_rows())
+  written = holding.files[0].size().ceil_div(64)
+  expect holding.traffic == Meter { pages: written, seeks: 1 }
+  _ = holding.released(none)
+  expect holding.traffic == Meter { pages: 2 * written, seeks: 2 }
+}
+
+test "a damaged spill is a failure" {
+  var holding = holding_in(0)
+  holding.hold(many_rows().first_items(10))
+  at = each(0..holding.files[0].size())
+  byte = holding.files[0].read_all()[at]
+  holding.files[0].write_at(at, [byte ^ each(1, 128)])
+  expect holding.released(none) fails Damaged { .. }
 }
 
 test "a full disk is a failure" {
-  var holding = holding_in(0), meter = Meter {}
+  var holding = holding_in(0)
   Fs.free_bytes = 0
-  expect holding.push(held_at(0, 1, 5), edit meter) fails io.Error { reason: :full, .. }
+  expect holding.hold(many_rows()) fails io.Error { reason: :full, .. }
 }

@@ -13,6 +13,9 @@ import ./storage { Layout, Table }
 
 const default_memory = 16 << 20
 
+// What an insert may take for an index's new entries, beyond which they spill.
+const insert_memory = 4 << 20
+
 // Keeps tables in files, and scans them at a pace that follows the matches. TABLE is a folder.
 type Command =
   // make a table, with columns such as id:int and title:text
@@ -92,7 +95,7 @@ fn create(folder: Path, descriptions: [Text], options: Create) {
 
 fn insert(folder: Path, file: Path?) {
   input = io.reader_or_stdin(file)
-  var pending = storage.begin_insert(folder, space_of(default_memory))
+  var pending = storage.begin_insert(folder, space_of(insert_memory))
   count = csv_input.add_rows(input, edit pending)
   pending.commit()
   Console.print("inserted {count.with_noun("row", "rows")}")

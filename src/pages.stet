@@ -17,7 +17,7 @@ Damaged is Shown {
 }
 
 // The checksum covers the page's number, so a block that's in the wrong place doesn't pass.
-fn checksum(page: Size, contents: [u8]) -> u32 {
+pub fn checksum(page: Size, contents: [u8]) -> u32 {
   crc.crc32c(crc.crc32c(0, u64(page).le_bytes()), contents)
 }
 

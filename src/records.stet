@@ -6,10 +6,10 @@ import ./keys
 
 const header_size = 16
 
-pub inline fn add(edit records: Buffer, key: [u8], address: Size, row: [u8]) {
+pub inline fn add(edit records: Buffer, key: [u8], address: u64, row: [u8]) {
   size = header_size + key.size + row.size
   records.add_with(size, (edit out) => {
-    out.store_le64(0, u64(address))
+    out.store_le64(0, address)
     out.store_le32(8, u32(size))
     out.store_le32(12, u32(key.size))
     key_end = buffers.store(edit out, header_size, key)
@@ -26,6 +26,12 @@ pub inline fn key_at(records: [u8], at: Size) -> [u8] {
 
 pub inline fn row_at(records: [u8], at: Size) -> [u8] {
   records[at + header_size + Int(records.load_le32(at + 12))..end_at(records, at)]
+}
+
+pub fn count(records: [u8]) -> Size {
+  var at: Size = 0, total: Size = 0
+  while at < records.size { (at, total) = (end_at(records, at), total + 1) }
+  total
 }
 
 // Index order is by key, and then by address.

@@ -5,7 +5,7 @@ data Plain { key: List<u8>, address: Size, row: List<u8> }
 
 fn check_order(all: [Plain]) {
   var buffer = Buffer()
-  for plain in all { add(edit buffer, plain.key, plain.address, plain.row) }
+  for plain in all { add(edit buffer, plain.key, u64(plain.address), plain.row) }
   bytes = buffer.into_list()
   ordered = in_order(bytes).map(item => {
     at = item.start()

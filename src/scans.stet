@@ -1,11 +1,13 @@
 // The ways to find the rows whose cell in one column is in a range.
-import ./entries { Place }
+import ./buffers { Buffer }
+import ./entries { Entry, Place, Tally }
 import ./holding { Holding, Space }
 import ./index_scan
 import ./output { Lines, Output }
 import ./page_map { Run }
 import ./pages { Damaged, Head, Meter }
-import ./schema { Range }
+import ./records { Item }
+import ./schema { Column, Range }
 import ./sieve { Found, Sieve }
 import ./smooth { Stride }
 import ./storage { Table }
@@ -55,10 +57,11 @@ pub fn Scan.read_pages(edit self, first: Size, end: Size) -> Found {
 
   var all = Found {}
   for stretch in sieve.pieces_of(Run { first, end }, max(stretch_bytes, 1), page_size) {
-    var found = @sieve.read(@source, stretch, @space.piece_bytes, @room())
+    @held_rows.make_room()
+    var found = @sieve.read(@source, stretch, @space, @room())
     @head.transfer(stretch.first, found.pages, edit @work.table_reads)
     @work.rows += found.printed
-    for held in take found.held.take() { @held_rows.push(held, edit @work.spill_traffic) }
+    for batch in take found.held.take() { @held_rows.push(batch) }
     all.add(found)
     if @is_over() { break }
   }
@@ -66,24 +69,46 @@ pub fn Scan.read_pages(edit self, first: Size, end: Size) -> Found {
   all
 }
 
-pub fn Scan.print_row(edit self, row: [u8]) {
-  var lines = Lines {}
-  lines.add(@sieve.output, @source.columns(), row)
-  lines.print()
-  @work.rows += 1
+// Prints the held rows that come before an entry, or all of them. Returns which those were.
+pub fn Scan.release(edit self, until: Entry?) -> Tally {
+  if @is_over() { return Tally {} }
+  bound = until.map(entry => {
+    var record = Buffer()
+    records.add(edit record, entry.key, entry.place.address(@source.page_size()), [])
+    record.into_list()
+  })
+
+  (output, columns) = (@sieve.output, @source.columns())
+  released = @held_rows.release(
+    bound,
+    @room(),
+    Tally {},
+    (bytes, order) => lines_of(bytes, order, output, columns),
+    (edit all, take slice) => {
+      slice.0.print()
+      all.join(slice.1)
+    },
+  )
+
+  @work.rows += released.count
+  released
 }
 
-// Prints the rows that are still held.
-pub fn Scan.release_all(edit self) {
-  while not @is_over() and @held_rows.pop(edit @work.spill_traffic) is some(held) {
-    @print_row(held.row)
+fn lines_of(bytes: [u8], order: [Item], output: Output, columns: [Column]) -> (Lines, Tally) {
+  var lines = Lines {}, tally = Tally {}
+  for item in order {
+    at = item.start()
+    lines.add(output, columns, records.row_at(bytes, at))
+    tally.add(records.key_at(bytes, at), records.address_at(bytes, at))
   }
+
+  (lines, tally)
 }
 
 // Reads the whole table from its start. Sorted output has to wait until it has all been read.
 fn Scan.read_table(edit self) {
   _ = @read_pages(0, @source.page_count())
-  @release_all()
+  _ = @release(none)
 }
 
 // Passes each matching row to the output, up to the query's limit.
@@ -96,5 +121,5 @@ pub fn run(method: Method, source: Table, query: Query, space: Space, output: Ou
   held_rows = Holding(space, source.page_size())
   var scan = Scan { source, space, sieve: Sieve { query, output }, held_rows }
   if method is :smooth { smooth.follow_index(edit scan) } else { scan.read_table() }
-  take scan.work
+  Work { ..scan.work, spill_traffic: scan.held_rows.traffic }
 }

@@ -1,22 +1,20 @@
 // Finds the matches in a stretch of the table. A long one is cut into pieces, which the cores
 // share.
 import cores
-import ./buffers
+import ./buffers { Buffer }
 import ./entries { Entry, Place }
-import ./holding { Held }
+import ./holding { Batch, Space }
 import ./keys
 import ./output { Lines, Output }
 import ./page_map { Run }
 import ./pages { Damaged }
+import ./records
 import ./scans { Query }
 import ./schema { Range }
 import ./storage { Table }
 
 // A scan with a limit reads this much at a time, on one core, so that it can stop.
 const limited_piece_bytes = 1 << 20
-
-// Handing out fewer pieces than this takes longer than it saves.
-const fewest_shared_pieces = 4
 
 // What to look for.
 pub data Sieve {
@@ -30,7 +28,7 @@ pub data Sieve {
 pub data Found {
   pages: Size = 0,  // how many were read
   printed: Size = 0,
-  held: List<Held> = [],
+  held: List<Batch> = [],
   matching_pages: List<Size> = [],  // These three are only for a stretch that an entry led to.
   has_entry: Bool = false,
   has_second_match: Bool = false,  // on the entry's page
@@ -51,8 +49,8 @@ inline fn Window.has(self, key: [u8], range: Range) -> Bool {
 }
 
 // Reads one piece, and stops once it has `room` lines.
-fn Sieve.sift(self, source: Table, piece: Run, room: Size?) -> (Found, Lines) {
-  var found = Found { pages: piece.end - piece.first }, lines = Lines {}
+fn Sieve.sift(self, source: Table, piece: Run, space: Space, room: Size?) -> (Found, Lines) {
+  var found = Found { pages: piece.end - piece.first }, lines = Lines {}, early = Buffer()
   window = window_of(@query.range)
   column = @query.column
   source.read_pages(piece.first, piece.end, (page, contents) => {
@@ -71,7 +69,7 @@ fn Sieve.sift(self, source: Table, piece: Run, room: Size?) -> (Found, Lines) {
         if key != entry.key { fail scans.stray(place) }
         found.has_entry = true
       } else if @query.is_sorted {
-        found.held.push(Held { entry: Entry { key, place }, row })
+        records.add(edit early, key, place.address(source.page_size()), row)
         continue
       }
 
@@ -87,6 +85,10 @@ fn Sieve.sift(self, source: Table, piece: Run, room: Size?) -> (Found, Lines) {
   })
 
   found.printed = lines.count
+  if early.size > 0 {
+    found.held.push(space.batch_of(early.into_list(), source.page_size()))
+  }
+
   (found, lines)
 }
 
@@ -110,18 +112,19 @@ pub fn pieces_of(whole: Run, bytes: Size, page_size: Size) -> List<Run> {
 }
 
 // Reads the pages in order, and prints the matches that needn't be held, up to `room` of them.
-pub fn Sieve.read(self, source: Table, stretch: Run, piece_bytes: Size, room: Size?) -> Found {
-  pieces = pieces_of(
-    stretch,
-    if room is none { piece_bytes } else { limited_piece_bytes },
-    source.page_size(),
-  )
-  if room is none and pieces.size >= fewest_shared_pieces {
+pub fn Sieve.read(self, source: Table, stretch: Run, space: Space, room: Size?) -> Found {
+  // Larger pieces make fewer segments to merge.
+  usual_bytes = if @query.is_sorted { 2 * space.piece_bytes } else { space.piece_bytes }
+  piece_bytes = if room is none { usual_bytes } else { limited_piece_bytes }
+  pieces = pieces_of(stretch, piece_bytes, source.page_size())
+
+  // Handing out less than this would take longer than it saves.
+  if room is none and (pieces.size - 1) * piece_bytes >= 2 * space.piece_bytes {
     return cores.fold(
       pieces,
       :in_order,
       Found {},
-      piece => @sift(source, piece, none),
+      piece => @sift(source, piece, space, none),
       (edit all, take part) => {
         part.1.print()
         all.add(take part.0)
@@ -131,7 +134,7 @@ pub fn Sieve.read(self, source: Table, stretch: Run, piece_bytes: Size, room: Si
 
   var all = Found {}
   for piece in pieces {
-    (found, lines) = @sift(source, piece, room.map(rows => rows - all.printed))
+    (found, lines) = @sift(source, piece, space, room.map(rows => rows - all.printed))
     lines.print()
     all.add(found)
     if all.printed == room { break }

@@ -4,7 +4,7 @@
 // pages there and takes every match from them, so it never has to come back. The matches in each
 // run set the length of the next.
 import ./btree { Walk }
-import ./entries { Entry }
+import ./entries { Entry, Place, Tally }
 import ./pace { Pace, Sighting }
 import ./page_map { PageMap, Run }
 import ./pages { Meter }
@@ -50,22 +50,23 @@ fn read_run(edit scan: Scan, edit map: PageMap, entry: Entry, run: Run) -> Sight
 // Goes past the entries whose pages have been read, and returns the next one, unless the scan is
 // over first. In a sorted scan, it's now the turn of those entries' rows.
 fn next_unread(edit scan: Scan, edit walk: Walk, map: PageMap) -> Entry? {
-  files = scan.source.index_files
-  if not scan.sieve.query.is_sorted {
-    _ = walk.pass_while(files, edit scan.work.index_reads, (_, place) => map.was_read(place.page))
-    return walk.next(files, edit scan.work.index_reads)
-  }
+  (files, page_size) = (scan.source.index_files, scan.source.page_size())
+  (is_sorted, room) = (scan.sieve.query.is_sorted, scan.room())
+  var passed = Tally {}, last_passed = Place { page: 0, slot: 0 }
+  _ = walk.pass_while(files, edit scan.work.index_reads, (key, place) => {
+    if not map.was_read(place.page) { return false }
+    if not is_sorted { return true }
+    passed.add(key, place.address(page_size))
+    last_passed = place
+    passed.count != room
+  })
 
-  while not scan.is_over() and walk.next(files, edit scan.work.index_reads) is some(entry) {
-    if not map.was_read(entry.place.page) { return entry }
+  next = if passed.count == room { none } else { walk.next(files, edit scan.work.index_reads) }
+  if next is some(entry) and entry.place.page >= map.page_count { fail scans.stray(entry.place) }
 
-    // Every earlier entry has had its turn, so this one's row is the least of those held.
-    held = scan.held_rows.pop(edit scan.work.spill_traffic) else fail scans.stray(entry.place)
-    if held.entry != entry { fail scans.stray(entry.place) }
-    scan.print_row(held.row)
-  }
-
-  none
+  // Every earlier entry has had its turn, so these ones' rows are the least of those held.
+  if passed.count > 0 and scan.release(next) != passed { fail scans.stray(last_passed) }
+  next
 }
 
 pub fn follow_index(edit scan: Scan) {
@@ -88,9 +89,7 @@ pub fn follow_index(edit scan: Scan) {
     }
 
     entry = next_unread(edit scan, edit walk, map) else break
-    page = entry.place.page
-    if page >= map.page_count { fail scans.stray(entry.place) }
-    run = map.take_run(page, speed.run_length)
+    run = map.take_run(entry.place.page, speed.run_length)
     sighting = read_run(edit scan, edit map, entry, run)
     scan.work.strides.push(Stride {
       run,
@@ -101,5 +100,5 @@ pub fn follow_index(edit scan: Scan) {
     speed.observe(sighting)
   }
 
-  scan.release_all()
+  _ = scan.release(none)
 }

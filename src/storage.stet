@@ -14,10 +14,11 @@ import bytes { Bytes }
 import cursor
 import file_changes { Writer }
 import io
-import ./btree { Builder, Files, Tree, Walk }
+import ./btree { Files, Tree, Walk }
 import ./buffers
-import ./entries { Entry, Place }
-import ./holding { Held, Holding, Space }
+import ./entries { Place }
+import ./holding { Space }
+import ./indexing
 import ./pages { Damaged, Meter, PageSize }
 import ./schema { Column, Range }
 
@@ -210,14 +211,11 @@ pub fn Table.read_pages_by<E>(
 
 // Rows on their way into a table. If it's dropped before `commit`, the table stays as it was.
 pub type Insert {
-  folder: Path,
   lock: io.Lock,
-  rows_file: io.File,
-  before: Table,
-  catalog: Catalog,  // as it will be after the commit, apart from its trees
-  next_slot: Size,
-  new_entries: List<Holding>,  // for each index
-  spill_traffic: Meter = Meter {},
+  rows_file: io.File,  // open for writing
+  table: Table,        // as it will be after the commit, apart from its indexes
+  first_new: Place,
+  space: Space,
 }
 
 // Waits until no other insert is under way.
@@ -230,14 +228,15 @@ pub fn begin_insert(folder: Path, space: Space) -> Insert {
   rows_file = io.open_to_write(rows_path(folder), create: false)
   rows_file.resize(before.catalog.full_pages * before.page_size())
 
-  catalog = copy before.catalog
-  var next_slot: Size = 0
-  each_row_on(catalog.full_pages, catalog.last_page, (_, _) => { next_slot += 1 })
-  new_entries = catalog.trees.map(_ => Holding(space, catalog.layout.page_size))
-  Insert { folder, lock, rows_file, before, catalog, next_slot, new_entries }
+  var first_new = Place { page: before.catalog.full_pages, slot: 0 }
+  each_row_on(before.catalog.full_pages, before.catalog.last_page, (_, _) => {
+    first_new.slot += 1
+  })
+
+  Insert { lock, rows_file, table: before, first_new, space }
 }
 
-pub fn Insert.columns(self) -> [Column] { @catalog.layout.columns }
+pub fn Insert.columns(self) -> [Column] { @table.columns() }
 
 // Adds a row, which has a text for each column.
 pub fn Insert.add(edit self, texts: [Text]) {
@@ -245,62 +244,46 @@ pub fn Insert.add(edit self, texts: [Text]) {
   var stored = List<u8>()
   cursor.put_length_prefixed(edit stored, row)
 
-  page_size = @catalog.layout.page_size
+  page_size = @table.page_size()
   room = page_size - pages.header_size
   if stored.size > room { fail Refusal.row_too_large(stored.size, room) }
-  if @catalog.last_page.size + stored.size > room {
-    page = @catalog.full_pages
-    @rows_file.write_at(page * page_size, pages.padded_block(page, @catalog.last_page, page_size))
-    @catalog.full_pages += 1
-    @catalog.last_page.clear()
-    @next_slot = 0
+  edit catalog = @table.catalog
+  if catalog.last_page.size + stored.size > room {
+    page = catalog.full_pages
+    @rows_file.write_at(page * page_size, pages.padded_block(page, catalog.last_page, page_size))
+    catalog.full_pages += 1
+    catalog.last_page.clear()
   }
 
-  place = Place { page: @catalog.full_pages, slot: @next_slot }
-  for at, column in @catalog.layout.indexed {
-    key = schema.cell_at(row, column) else panic("a new row has a cell for each column")
-    @new_entries[at].push(Held { entry: Entry { key, place }, row: [] }, edit @spill_traffic)
-  }
-
-  @catalog.last_page.extend(stored)
-  @catalog.row_count += 1
-  @next_slot += 1
+  catalog.last_page.extend(stored)
+  catalog.row_count += 1
 }
 
-// Writes a tree that has the new entries, the catalog's, and those of `older`.
-fn Insert.write_index(edit self, at: Size, older: Tree, edit out: Writer) -> Tree {
-  var reads = Meter {}, builder = Builder(out.take(), @catalog.layout.page_size)
-  newer = @before.catalog.trees[at]
-  var walk = Walk(older, newer, @before.index_files, @before.page_size(), Range {}, edit reads)
-  loop {
-    added = @new_entries[at].pop(edit @spill_traffic)
-    _ = walk.pass_while(@before.index_files, edit reads, (key, place) => {
-      // Among equal keys, the new rows come last.
-      if added is some(held) and held.entry.key.less(key) { return false }
-      builder.add(key, place)
-      true
-    })
-
-    held = added else break
-    builder.add(held.entry.key, held.entry.place)
+// Writes a tree for each index, with the new rows' entries and the catalog's, and the base's if
+// `has_base`.
+fn Insert.write_trees(self, has_base: Bool, edit out: Writer) -> List<Tree> {
+  (files, page_size) = (@table.index_files, @table.page_size())
+  var trees = List<Tree>(), reads = Meter {}
+  for at, column in @table.catalog.layout.indexed {
+    older = if has_base { @table.base_tree(at) } else { Tree {} }
+    earlier = Walk(older, @table.catalog.trees[at], files, page_size, Range {}, edit reads)
+    new_entries = indexing.hold_entries(@table, column, @first_new, @space)
+    trees.push(indexing.write_tree(new_entries, earlier, files, page_size, edit out))
   }
 
-  (tree, rest) = builder.finish()
-  out = rest
-  tree
+  trees
 }
 
 // Gives every entry to a new base, which nothing uses until the catalog names it.
 fn Insert.write_base(edit self) {
   var trees = List<Tree>()
-  file_changes.save_by_writer(base_path(@folder, @catalog.row_count), (edit out) => {
-    for at in 0..@catalog.trees.size {
-      trees.push(@write_index(at, @before.base_tree(at), edit out))
-    }
+  file_changes.save_by_writer(base_path(@table.folder, @table.catalog.row_count), (edit out) => {
+    trees = @write_trees(true, edit out)
   })
 
-  @catalog.base = Base { trees, row_count: @catalog.row_count, full_pages: @catalog.full_pages }
-  @catalog.trees.fill(Tree {})
+  edit catalog = @table.catalog
+  catalog.base = Base { trees, row_count: catalog.row_count, full_pages: catalog.full_pages }
+  catalog.trees.fill(Tree {})
 }
 
 // Removes the bases that have been replaced, or that an interrupted insert left.
@@ -318,17 +301,14 @@ pub fn Insert.commit(take self) {
   claim before file_changes.save_by_writer(_, _, _) { io.File.sync returned _ }
 
   @rows_file.sync()
-  has_new_base = @catalog.needs_new_base()
+  has_new_base = @table.catalog.needs_new_base()
   if has_new_base { @write_base() }
-  file_changes.save_by_writer(catalog_path(@folder), (edit out) => {
-    if not has_new_base {
-      for at in 0..@catalog.trees.size { @catalog.trees[at] = @write_index(at, Tree {}, edit out) }
-    }
-
-    out.add(trailer(@catalog))
+  file_changes.save_by_writer(catalog_path(@table.folder), (edit out) => {
+    if not has_new_base { @table.catalog.trees = @write_trees(false, edit out) }
+    out.add(trailer(@table.catalog))
   })
 
   // Only now is it sure that no crash can bring back an earlier catalog. The insert has succeeded
   // even if this fails, and the next one tries again.
-  remove_other_bases(@folder, @catalog.base) catch _ {}
+  remove_other_bases(@table.folder, @table.catalog.base) catch _ {}
 }

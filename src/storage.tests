@@ -15,7 +15,9 @@ const layout = Layout {
 
 type TitleSize = Int where 0 <= it <= 54
 
-fn space() -> Space { Space { memory: 500, spill_folder: "media" } }
+fn space() -> Space {
+  Space { memory: 500, spill_folder: "media", piece_bytes: 32 }
+}
 
 fn insert_titles(titles: [Text]) {
   var insert = begin_insert("media", space())

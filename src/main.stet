@@ -95,8 +95,9 @@ fn create(folder: Path, descriptions: [Text], options: Create) {
 
 fn insert(folder: Path, file: Path?) {
   input = io.reader_or_stdin(file)
-  var pending = storage.begin_insert(folder, space_of(insert_memory))
-  count = csv_input.add_rows(input, edit pending)
+  space = space_of(insert_memory)
+  pending = csv_input.add_rows(input, storage.begin_insert(folder, space), space.piece_bytes)
+  count = pending.row_count
   pending.commit()
   Console.print("inserted {count.with_noun("row", "rows")}")
 }

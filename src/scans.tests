@@ -20,7 +20,10 @@ fn space_of(memory: Size) -> Space { Space { memory, spill_folder: "table", piec
 fn table_of(keys: [Int]) -> Table {
   storage.create("table", Layout { columns, indexed: [1], page_size: 72 })
   var insert = storage.begin_insert("table", space_of(1 << 20))
-  for id, key in keys { insert.add([id.zero_pad(5), "{key}"]) }
+  for id, key in keys {
+    insert.add(insert.layout().stored_row([id.zero_pad(5), "{key}"]))
+  }
+
   insert.commit()
   storage.open("table")
 }

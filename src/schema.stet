@@ -28,7 +28,7 @@ pub fn Column.parse(description: Str) -> Column? {
 }
 
 // Maps the integers to the unsigned ones, keeping their order.
-fn biased(number: Int) -> u64 {
+pub fn biased(number: Int) -> u64 {
   claim result == number + (1 << 63)
 
   u64(i128(number) - i128(Int.min_value()))

@@ -26,6 +26,17 @@ import ./schema { Column, Range }
 pub data Layout { columns: List<Column>, indexed: List<Size>, page_size: PageSize }
   where indexed.all(column => column < columns.size)
 
+// The bytes of rows that a page holds.
+pub fn Layout.room(self) -> Size { @page_size - pages.header_size }
+
+// Returns a row as a page stores it. There has to be a text for each column.
+pub fn Layout.stored_row(self, texts: [Text]) -> List<u8> {
+  var stored = List<u8>()
+  cursor.put_length_prefixed(edit stored, schema.encode_row(@columns, texts))
+  if stored.size > @room() { fail Refusal.row_too_large(stored.size, @room()) }
+  stored
+}
+
 // The indexes that have a file of their own, and the size that the table had when it was written.
 pub data Base { trees: List<Tree>, row_count: Size, full_pages: Size }
 
@@ -215,6 +226,7 @@ pub type Insert {
   rows_file: io.File,  // open for writing
   table: Table,        // as it will be after the commit, apart from its indexes
   first_new: Place,
+  pub readonly row_count: Size = 0,
   space: Space,
 }
 
@@ -236,27 +248,33 @@ pub fn begin_insert(folder: Path, space: Space) -> Insert {
   Insert { lock, rows_file, table: before, first_new, space }
 }
 
-pub fn Insert.columns(self) -> [Column] { @table.columns() }
+pub fn Insert.layout(self) -> read Layout { @table.catalog.layout }
 
-// Adds a row, which has a text for each column.
-pub fn Insert.add(edit self, texts: [Text]) {
-  row = schema.encode_row(@columns(), texts)
-  var stored = List<u8>()
-  cursor.put_length_prefixed(edit stored, row)
-
-  page_size = @table.page_size()
-  room = page_size - pages.header_size
-  if stored.size > room { fail Refusal.row_too_large(stored.size, room) }
+// Adds rows as `Layout.stored_row` gives them, one after another.
+pub fn Insert.add(edit self, rows: [u8]) {
   edit catalog = @table.catalog
-  if catalog.last_page.size + stored.size > room {
-    page = catalog.full_pages
-    @rows_file.write_at(page * page_size, pages.padded_block(page, catalog.last_page, page_size))
-    catalog.full_pages += 1
-    catalog.last_page.clear()
+  (page_size, room, first_page) =
+    (catalog.layout.page_size, catalog.layout.room(), catalog.full_pages)
+  var blocks = List<u8>(), copied: Size = 0, at: Size = 0, count: Size = 0
+  var left = room - catalog.last_page.size
+  while at < rows.size {
+    end = buffers.span_at(rows, at)?.end else panic("the rows are whole")
+    if end - copied > left {
+      catalog.last_page.extend(rows[copied..at])
+      if blocks.is_empty() { blocks.reserve(rows.size + rows.size / 64 + page_size) }
+      pages.put_block(edit blocks, catalog.full_pages, catalog.last_page, page_size)
+      catalog.full_pages += 1
+      catalog.last_page.clear()
+      (copied, left) = (at, room)
+    }
+
+    (at, count) = (end, count + 1)
   }
 
-  catalog.last_page.extend(stored)
-  catalog.row_count += 1
+  catalog.last_page.extend(rows[copied..])
+  catalog.row_count += count
+  @row_count += count
+  if not blocks.is_empty() { @rows_file.write_at(first_page * page_size, blocks) }
 }
 
 // Writes a tree for each index, with the new rows' entries and the catalog's, and the base's if

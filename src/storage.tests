@@ -21,7 +21,7 @@ fn space() -> Space {
 
 fn insert_titles(titles: [Text]) {
   var insert = begin_insert("media", space())
-  for title in titles { insert.add([title]) }
+  for title in titles { insert.add(layout.stored_row([title])) }
   insert.commit()
 }
 

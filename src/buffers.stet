@@ -67,13 +67,10 @@ pub inline fn store(edit out: [u8], at: Size, bytes: [u8]) -> Size {
 }
 
 // Bytes that are written in place, so that a row needs only one test for room.
-pub type Buffer { bytes: List<u8> = [], pub readonly size: Size = 0 }
+pub type Buffer { bytes: List<u8> = [], pub readonly size: Size = 0, likely_size: Size = 0 }
 
-pub fn Buffer.new(capacity: Size = 0) -> Buffer {
-  var buffer = Buffer {}
-  buffer.bytes.reserve_exact(capacity)
-  buffer
-}
+// Once it's no longer small, it reserves `likely_size` bytes, so that it needn't move again.
+pub fn Buffer.new(likely_size: Size = 0) -> Buffer { Buffer { likely_size } }
 
 pub inline fn Buffer.contents(self) -> [u8] { @bytes[..@size] }
 
@@ -86,7 +83,12 @@ pub inline fn Buffer.add_with<E>(edit self, room: Size, fill: fn(edit [u8]) -> S
 // It grows in small steps, so that memory isn't touched long before it's needed.
 fn Buffer.grow(edit self, room: Size) {
   hint.no_inline()
-  @bytes.grow_to(@size + room + min(@size, 4096), 0)
+  size = @size + room + min(@size, 4096)
+  if @bytes.size < @likely_size / 8 <= size {
+    @bytes.reserve_exact(max(@likely_size - @bytes.size, 0))
+  }
+
+  @bytes.grow_to(size, 0)
 }
 
 pub inline fn Buffer.add(edit self, more: [u8]) {

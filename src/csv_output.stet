@@ -7,17 +7,18 @@ import ./schema { Column }
 const ones: u64 = 0x0101_0101_0101_0101
 const needs_quotes = ascii_set(",\"\r\n")
 
-// The eight digits of a number, one in each byte, with the first in the lowest.
+// The digits of each number below 10,000, one in each byte, with the first in the lowest.
+const four_digits: List<u32> = List.filled_by(10_000, number => {
+  [number / 1000, number / 100 % 10, number / 10 % 10, number % 10]
+    .map(digit => u8(digit))
+    .load_le32(0)
+})
+
 inline fn digits_of(number: u64) -> u64 {
   require number < 100_000_000
 
-  // Each step splits every lane in two, by a multiplication that stands in for a division.
-  high = number / 10_000
-  fours = high | ((number -% high *% 10_000) <<% 32)
-  hundreds = ((fours *% 10_486) >> 20) & 0x7f_0000_007f
-  twos = hundreds | ((fours -% hundreds *% 100) <<% 16)
-  tens = ((twos *% 103) >> 10) & 0x000f_000f_000f_000f
-  tens | ((twos -% tens *% 10) <<% 8)
+  high = u32(number) / 10_000
+  u64(four_digits[Int(high)]) | (u64(four_digits[Int(u32(number) - high * 10_000)]) << 32)
 }
 
 inline fn store_all_digits(edit out: [u8], at: Size, number: u64) -> Size {

@@ -12,6 +12,14 @@ pub data Entry { key: List<u8>, place: Place }
 Place is Ordered
 Entry is Ordered
 
+pub inline fn Entry.is_before(self, key: [u8], place: Place) -> Bool {
+  match keys.compare(@key, key) {
+    :less => true
+    :equal => @place < place
+    :greater => false
+  }
+}
+
 // A place as one number, in the same order. A page has fewer rows than bytes.
 pub inline fn Place.address(self, page_size: PageSize) -> u64 { u64(@page * page_size + @slot) }
 

@@ -62,19 +62,25 @@ fn Lookups.fetch(self, source: Table, column: Size, output: Output) -> Lines {
   for on_page in @entries.chunks_by(entry => entry.place.page) {
     first = on_page[0].place
     if first.page >= source.page_count() { fail scans.stray(first) }
-    source.read_pages_by(own_file, first.page, first.page + 1, (_, contents) => {
-      spans.clear()
-      for entry in on_page {
-        row = row_at(contents, entry.place, edit spans)
-        if schema.cell_at(row, column) != entry.key_in(@keys.contents()) {
-          fail scans.stray(entry.place)
+    source.read_pages_by(
+      own_file,
+      source.page_size(),
+      first.page,
+      first.page + 1,
+      (_, contents) => {
+        spans.clear()
+        for entry in on_page {
+          row = row_at(contents, entry.place, edit spans)
+          if schema.cell_at(row, column) != entry.key_in(@keys.contents()) {
+            fail scans.stray(entry.place)
+          }
+
+          lines.add(output, source.columns(), row)
         }
 
-        lines.add(output, source.columns(), row)
-      }
-
-      true
-    })
+        true
+      },
+    )
   }
 
   lines

@@ -11,21 +11,20 @@ import ./pages { Meter, PageSize }
 import ./records { Item }
 import ./storage { Table }
 import ./sieve
-import ./schema
+import ./schema { Finder }
 
 fn entries_on(source: Table, piece: Run, column: Size, first: Place, space: Space) -> Batch {
-  var found = Buffer()
-  for part in sieve.pieces_of(piece, space.piece_bytes / 2, source.page_size()) {
-    source.read_pages(part.first, part.end, (page, contents) => {
-      storage.each_row_on(page, contents, (place, row) => {
-        if page == first.page and place.slot < first.slot { return }
-        key = schema.cell_at(row, column) else fail storage.damaged_rows(page)
-        records.add(edit found, key, place.address(source.page_size()), [])
-      })
-
-      true
+  var found = Buffer(2 * space.piece_bytes)
+  finder = Finder(source.columns(), column)
+  source.read_pages(piece.first, piece.end, (page, contents) => {
+    storage.each_row_on(page, contents, (place, row) => {
+      if page == first.page and place.slot < first.slot { return }
+      key = finder.cell_in(row) else fail storage.damaged_rows(page)
+      records.add(edit found, key, place.address(source.page_size()), [])
     })
-  }
+
+    true
+  })
 
   space.batch_of(found.into_list(), source.page_size())
 }
@@ -67,7 +66,7 @@ fn Rewrite.catch_up(edit self, files: Files, until: [u8]?) {
 data Encoded { bytes: List<u8>, ends: List<Size> }
 
 fn encode(bytes: [u8], order: [Item], page_size: PageSize) -> Encoded {
-  var out = Buffer()
+  var out = Buffer(bytes.size)
   ends = order.map(item => {
     place = Place.at(records.address_at(bytes, item.start()), page_size)
     entries.put(edit out, records.key_at(bytes, item.start()), place)

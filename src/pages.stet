@@ -72,6 +72,21 @@ pub fn damaged_page(file: io.File, page: Size) -> Damaged {
   Damaged { what: "page {page} of {file.name}" }
 }
 
+// Fills a buffer from a file, and returns false if the file ends first. Unlike `File.read_at`, it
+// never hands the read to another thread.
+pub fn read_into(file: io.File, at: Size, edit buffer: [u8]) -> Bool {
+  var done: Size = 0
+  while done < buffer.size {
+    match Disk.read_at(file.handle, at + done, edit buffer[done..]) {
+      :ok(0) => return false
+      :ok(count) => done += count
+      :failed(reason) => fail file.error(reason)
+    }
+  }
+
+  true
+}
+
 // A block's contents, and the page after it.
 pub data Block { contents: List<u8>, next_page: Size }
 

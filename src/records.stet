@@ -24,6 +24,11 @@ pub inline fn key_at(records: [u8], at: Size) -> [u8] {
   records[at + header_size..][..Int(records.load_le32(at + 12))]
 }
 
+// A record as far as the end of its key.
+pub fn head_at(records: [u8], at: Size) -> [u8] {
+  records[at..][..header_size + key_at(records, at).size]
+}
+
 pub inline fn row_at(records: [u8], at: Size) -> [u8] {
   records[at + header_size + Int(records.load_le32(at + 12))..end_at(records, at)]
 }
@@ -63,6 +68,10 @@ pub fn in_order(records: [u8]) -> List<Item> {
   require records.size < 1 << start_bits
 
   var items = List<Item>(), at: Size = 0
+  if records.size > 0 {
+    items.reserve_exact(records.size / end_at(records, 0) * 9 / 8)
+  }
+
   while at < records.size {
     items.push(Item { bits: u64(at) })
     at = end_at(records, at)

@@ -95,7 +95,7 @@ pub fn Scan.release(edit self, until: Entry?) -> Tally {
 }
 
 fn lines_of(bytes: [u8], order: [Item], output: Output, columns: [Column]) -> (Lines, Tally) {
-  var lines = Lines {}, tally = Tally {}
+  var lines = Lines { text: Buffer(bytes.size) }, tally = Tally {}
   for item in order {
     at = item.start()
     lines.add(output, columns, records.row_at(bytes, at))

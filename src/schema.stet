@@ -88,6 +88,40 @@ pub inline fn cell_at(row: [u8], column: Size) -> [u8]? {
   row[span.start..span.end]
 }
 
+// Finds one column's cells more quickly, since an integer's cell always takes the same room.
+pub type Finder {
+  from_end: Size,  // where the cell starts, if it and all after it are integers, and otherwise 0
+  // where the first cell that isn't an integer starts, or this one if it's sooner
+  from_start: Size,
+  cells_between: Size,
+}
+
+const int_cell_size = 9
+
+pub fn Finder.new(columns: [Column], column: Size) -> Finder {
+  leading = columns[..column].find_where(other => other.kind is :text) else column
+  has_only_ints = columns[column..].all(other => other.kind is :int)
+  Finder {
+    from_end: if has_only_ints { (columns.size - column) * int_cell_size } else { 0 },
+    from_start: leading * int_cell_size,
+    cells_between: column - leading,
+  }
+}
+
+// Returns none if the row has no such cell.
+pub inline fn Finder.cell_in(self, row: [u8]) -> [u8]? {
+  from row
+
+  if @from_end >= int_cell_size {
+    if row.size < @from_end or row[row.size - @from_end] != 8 { return none }
+    return row[row.size - @from_end + 1..][..8]
+  }
+
+  var span = try buffers.span_at(row, @from_start)
+  for _ in 0..@cells_between { span = try buffers.span_at(row, span.end) }
+  row[span.start..span.end]
+}
+
 // The cells from `from` to `to`, with both included. An end that's none is open.
 pub data Range { from: List<u8>? = none, to: List<u8>? = none }
 

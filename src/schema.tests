@@ -13,6 +13,14 @@ test "a row reads back as it was written" (number: Int, text: Text) {
   expect decode_row([size], row) is none
 }
 
+test "a finder finds the cell that a walk through the row does" (cells: List<Text?>) {
+  columns = cells.map(cell => if cell is none { size } else { title })
+  row = encode_row(columns, List.filled_by(cells.size, at => cells[at] else "{at}"))
+  for column in 0..columns.size {
+    expect Finder(columns, column).cell_in(row) == cell_at(row, column)
+  }
+}
+
 test "integers' cells compare as the integers do" (a: Int, b: Int) {
   expect size.cell_of("{a}").less(size.cell_of("{b}")) == (a < b)
 }

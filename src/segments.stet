@@ -7,10 +7,11 @@ import ./buffers { Buffer }
 import ./pages { Meter, PageSize }
 import ./records { Item }
 
+const largest_block = 8192
 const records_start = pages.header_size + 4
 
 // A block only outgrows this if it has a single record.
-pub fn block_size(page_size: PageSize) -> Size { min(page_size, 8192) }
+pub fn block_size(page_size: PageSize) -> Size { min(page_size, largest_block) }
 
 // Returns the blocks of a segment. Segments with other seeds end their blocks in other places, so
 // that a merge doesn't have to take a block from each of them at once.
@@ -75,6 +76,8 @@ pub type Segment {
   at: Size = 0,     // the next record
   start: Size = 0,  // of the block that it's in
   end: Size = 0,
+  // enough of the block's last record to compare it, without a trip to the block
+  last: List<u8> = [],
   pub readonly spill: Spill? = none,
 }
 
@@ -99,9 +102,10 @@ pub fn Segment.of_spill(
 
 fn Segment.enter_block(edit self, start: Size) {
   (@start, @at, @end) = (start, start + records_start, block_end(@bytes, start))
+  @last.clear()
+  @last.extend(records.head_at(@bytes, start + Int(@bytes.load_le32(start + pages.header_size))))
 }
 
-fn Segment.last_at(self) -> Size { @start + Int(@bytes.load_le32(@start + pages.header_size)) }
 pub fn Segment.is_used_up(self) -> Bool { @at == @end }
 
 // What it takes in memory, beyond the block that a spilled segment keeps.
@@ -115,7 +119,10 @@ pub fn Segment.later_blocks(self) -> [u8] { @bytes[@end..] }
 // Lets go of the later blocks, which have been written at this position of a file.
 pub fn Segment.note_spilled(edit self, file: Size, position: Size) {
   @spill = Spill { file, position, skipped: @end, next: @end, size: @bytes.size }
-  @bytes = copy @bytes[@start..@end]
+  var block = List<u8>()
+  block.reserve_exact(if @end < @bytes.size { max(@end - @start, largest_block) } else { 0 })
+  block.extend(@bytes[@start..@end])
+  @bytes = block
   (@start, @at, @end) = (0, @at - @start, @end - @start)
 }
 
@@ -132,11 +139,12 @@ fn Segment.next_block(edit self, files: [io.File], page_size: PageSize, edit met
   file = files[spill.file]
   done = spill.next - spill.skipped
   page = done / page_size
-  @bytes = file.read_exact(spill.position + done, min(block_size(page_size), left))
-    else fail pages.damaged_page(file, page)
+  @bytes.grow_to(block_size(page_size), 0)
+  read_size = min(block_size(page_size), left)
+  is_read = pages.read_into(file, spill.position + done, edit @bytes[..read_size])
   size = block_end(@bytes, 0)
-  if size > left { fail pages.damaged_page(file, page) }
-  if size > @bytes.size {
+  if not is_read or size > left { fail pages.damaged_page(file, page) }
+  if size > read_size {
     @bytes = file.read_exact(spill.position + done, size) else fail pages.damaged_page(file, page)
   }
 
@@ -158,16 +166,27 @@ pub fn Segment.unpack(take self, edit into: Buffer) {
   }
 }
 
-fn ends_block_before(a: Segment, b: Segment) -> Bool {
-  records.is_before(a.bytes, a.last_at(), b.bytes, b.last_at())
-}
+fn ends_block_before(a: Segment, b: Segment) -> Bool { records.is_before(a.last, 0, b.last, 0) }
 
 // Moves the records that come before `bound`. The block's last record mustn't.
-inline fn Segment.take_before(edit self, bound: [u8], edit into: Buffer) {
+inline fn Segment.take_before(edit self, bound: [u8], edit into: List<u8>) {
   var end = @at
   while records.is_before(@bytes, end, bound, 0) { end = records.end_at(@bytes, end) }
-  if end > @at { into.add(@bytes[@at..end]) }
+  if end > @at { into.extend(@bytes[@at..end]) }
   @at = end
+}
+
+fn take_all_before(edit segments: [Segment], chosen: [Size], bound: [u8], edit into: List<u8>) {
+  for turn, at in chosen {
+    // Another core may have had the blocks last, so this asks early for those that are coming up.
+    if chosen.get(turn + 2) is some(later) {
+      for line in 0..16 {
+        segments[later].bytes.prefetch(segments[later].at + 64 * line)
+      }
+    }
+
+    segments[at].take_before(bound, edit into)
+  }
 }
 
 // Cuts some segments into slices that any core can sort. Every record in a slice comes before
@@ -200,22 +219,26 @@ pub fn Merge.new(
 // Takes the blocks that end first, until they add up to `size`, and then whatever comes before the
 // last of those from the other segments.
 pub fn Merge.next_slice(edit self, files: [io.File], size: Size) -> List<u8>? {
-  var slice = Buffer(), bound = List<u8>(), taken: Size = 0
+  var slice = List<u8>(), bound = List<u8>(), taken: Size = 0
 
   // Each slice visits every segment, so with very many of them it has to be larger.
   wanted = max(size, @queue.size * block_size(@page_size) / 16)
   while taken < wanted {
-    first = @queue.peek() else return if slice.size > 0 { slice.into_list() } else { none }
+    first = @queue.peek() else return if slice.size > 0 { slice } else { none }
     edit segment = @segments[first]
-    if @until is some(until) and not records.is_before(segment.bytes, segment.last_at(), until, 0) {
-      for at in @queue.unordered() { @segments[at].take_before(until, edit slice) }
+    if @until is some(until) and not records.is_before(segment.last, 0, until, 0) {
+      take_all_before(edit @segments, @queue.unordered(), until, edit slice)
       @queue.clear()
       continue
     }
 
-    slice.add(segment.bytes[segment.at..segment.end])
+    if slice.size <= wanted / 16 < slice.size + segment.end - segment.at {
+      slice.reserve_exact(wanted + wanted / 2)
+    }
+
+    slice.extend(segment.bytes[segment.at..segment.end])
     taken += segment.end - segment.start
-    if taken >= wanted { bound = copy segment.bytes[segment.last_at()..segment.end] }
+    if taken >= wanted { bound = segment.last }
     segment.next_block(files, @page_size, edit @meter)
     if segment.is_used_up() {
       @queue.pop((a, b) => ends_block_before(@segments[a], @segments[b]))
@@ -224,6 +247,6 @@ pub fn Merge.next_slice(edit self, files: [io.File], size: Size) -> List<u8>? {
     }
   }
 
-  for at in @queue.unordered() { @segments[at].take_before(bound, edit slice) }
-  slice.into_list()
+  take_all_before(edit @segments, @queue.unordered(), bound, edit slice)
+  slice
 }

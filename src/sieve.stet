@@ -1,6 +1,7 @@
 // Finds the matches in a stretch of the table. A long one is cut into pieces, which the cores
 // share.
 import cores
+import hint
 import ./buffers { Buffer }
 import ./entries { Entry, Place }
 import ./holding { Batch, Space }
@@ -10,7 +11,7 @@ import ./page_map { Run }
 import ./pages { Damaged }
 import ./records
 import ./scans { Query }
-import ./schema { Range }
+import ./schema { Finder, Range }
 import ./storage { Table }
 
 // A scan with a limit reads this much at a time, on one core, so that it can stop.
@@ -43,26 +44,56 @@ fn window_of(range: Range) -> Window {
   Window { low, width: max(high, low) - low }
 }
 
-inline fn Window.has(self, key: [u8], range: Range) -> Bool {
-  offset = keys.word_of(key) -% @low
-  offset <= @width and (0 < offset < @width or range.has(key))
+// A row whose key may be in the range.
+data Candidate { slot: u32, start: u32, end: u32 }
+
+// Lists a page's candidates. Most rows only pass through this loop, so it's kept small.
+fn Window.list_candidates(
+  self,
+  page: Size,
+  contents: [u8],
+  finder: Finder,
+  edit candidates: List<Candidate>,
+) {
+  hint.no_inline()
+  candidates.clear()
+  var at: Size = 0, slot: u32 = 0
+  while at < contents.size {
+    span = buffers.span_at(contents, at) else fail storage.damaged_rows(page)
+    key = finder.cell_in(contents[span.start..span.end]) else fail damaged_row(page)
+    if keys.word_of(key) -% @low <= @width {
+      candidates.push(Candidate { slot, start: u32(span.start), end: u32(span.end) })
+    }
+
+    (at, slot) = (span.end, slot + 1)
+  }
+}
+
+fn damaged_row(page: Size) -> Damaged { Damaged { what: "a row of page {page}" } }
+
+// Whether a candidate is in the range. Its first eight bytes settle that, except at the ends.
+inline fn Window.confirms(self, key: [u8], range: Range) -> Bool {
+  0 < keys.word_of(key) -% @low < @width or range.has(key)
 }
 
 // Reads one piece, and stops once it has `room` lines.
 fn Sieve.sift(self, source: Table, piece: Run, space: Space, room: Size?) -> (Found, Lines) {
-  var found = Found { pages: piece.end - piece.first }, lines = Lines {}, early = Buffer()
-  window = window_of(@query.range)
-  column = @query.column
-  source.read_pages(piece.first, piece.end, (page, contents) => {
-    var at: Size = 0, next_slot: Size = 0, matches: Size = 0
-    while at < contents.size and lines.count != room {
-      span = buffers.span_at(contents, at) else fail storage.damaged_rows(page)
-      row = contents[span.start..span.end]
-      place = Place { page, slot: next_slot }
-      (at, next_slot) = (span.end, next_slot + 1)
-      key = schema.cell_at(row, column) else fail Damaged { what: "a row of page {page}" }
-      if not window.has(key, @query.range) { continue }
-      if @last_wanted is some(last) and (last.key[..], last.place) < (key, place) { continue }
+  piece_size = (piece.end - piece.first) * source.page_size()
+  var found = Found { pages: piece.end - piece.first }, candidates = List<Candidate>()
+  var lines = Lines { text: Buffer(piece_size) }, early = Buffer(piece_size + piece_size / 2)
+  (window, finder) = (window_of(@query.range), Finder(source.columns(), @query.column))
+
+  // A piece that may be left early is read whole, so that the pages that count are those read.
+  read_size = if room is none { storage.usual_read_size } else { piece_size }
+  source.read_pages_by(none, read_size, piece.first, piece.end, (page, contents) => {
+    window.list_candidates(page, contents, finder, edit candidates)
+    var matches: Size = 0
+    for candidate in candidates {
+      row = contents[Int(candidate.start)..Int(candidate.end)]
+      place = Place { page, slot: Int(candidate.slot) }
+      key = finder.cell_in(row) else fail damaged_row(page)
+      if not window.confirms(key, @query.range) { continue }
+      if @last_wanted is some(last) and last.is_before(key, place) { continue }
 
       matches += 1
       if @pointed_to is some(entry) and entry.place == place {
@@ -74,6 +105,7 @@ fn Sieve.sift(self, source: Table, piece: Run, space: Space, room: Size?) -> (Fo
       }
 
       lines.add(@output, source.columns(), row)
+      if lines.count == room { break }
     }
 
     if @pointed_to is some(entry) and matches > 0 {

@@ -184,39 +184,47 @@ pub fn Table.reopen_rows(self) -> io.File? {
   if file.stat().is_same_file(@rows_file.stat()) { file } else { none }
 }
 
-// Reads the pages in `first..end` at once, and visits each one's contents until that gives false.
+// This much stays in a core's own cache.
+pub const usual_read_size = 64 << 10
+
+// Reads the pages in `first..end`, and visits each one's contents until that gives false.
 pub fn Table.read_pages<E>(self, first: Size, end: Size, visit: fn(Size, [u8]) -> Bool fails E) {
-  @read_pages_by(none, first, end, visit)
+  @read_pages_by(none, usual_read_size, first, end, visit)
 }
 
+// Does the same through a file from `reopen_rows`, about `read_size` bytes at a time.
 pub fn Table.read_pages_by<E>(
   self,
   own_file: io.File?,
+  read_size: Size,
   first: Size,
   end: Size,
   visit: fn(Size, [u8]) -> Bool fails E,
 ) {
   require first <= end <= @page_count()
 
-  page_size = @page_size()
-  full_count = min(end, @catalog.full_pages) - first
-  blocks = if full_count > 0 {
-    file = if own_file is some(own) { own } else { @rows_file }
-    file.read_exact(first * page_size, full_count * page_size)
-      else fail pages.damaged_page(@rows_file, first)
-  } else {
-    List<u8>()
-  }
-
+  file = if own_file is some(own) { own } else { @rows_file }
+  (page_size, full_end) = (@page_size(), max(min(end, @catalog.full_pages), first))
+  per_read = min(read_size.ceil_div(page_size), full_end - first)
+  var blocks = List.filled(per_read * page_size, u8(0)), next = blocks.size
   for page in first..end {
-    contents = if page < @catalog.full_pages {
-      pages.unseal(page, blocks.chunk(page - first, page_size))
-        else fail pages.damaged_page(@rows_file, page)
+    if page < full_end and next == blocks.size {
+      blocks.truncate((full_end - page) * page_size)
+      if not pages.read_into(file, page * page_size, edit blocks) {
+        fail pages.damaged_page(file, page)
+      }
+
+      next = 0
+    }
+
+    contents = if page < full_end {
+      pages.unseal(page, blocks[next..next + page_size]) else fail pages.damaged_page(file, page)
     } else {
       @catalog.last_page[..]
     }
 
     if not visit(page, contents) { return }
+    next += page_size
   }
 }
 

@@ -55,7 +55,7 @@ fn inserted_rows(take input: io.Reader, layout: Layout, chunk_size: Size) -> Lis
   add_rows(input, insert, chunk_size).commit()
   source = storage.open("table")
   var rows = List<u8>()
-  source.read_pages(0, source.page_count(), (_, contents) => {
+  source.read_pages(0, source.page_count(), 1000, (_, contents) => {
     rows.extend(contents)
     true
   })

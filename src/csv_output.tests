@@ -1,5 +1,6 @@
 import csv
 import sim
+import ./plain_rows
 
 const number_column = Column { name: "number", kind: :int }
 const text_column = Column { name: "text", kind: :text }
@@ -13,7 +14,7 @@ fn line_of(columns: [Column], row: [u8]) -> List<u8>? {
 // The plain version of `line_of`.
 fn plain_line_of(columns: [Column], row: [u8]) -> List<u8>? {
   var line = ""
-  csv.add_exact_row(edit line, try schema.decode_row(columns, row), ',', :lf)
+  csv.add_exact_row(edit line, try plain_rows.decode_row(columns, row), ',', :lf)
   line.into_bytes()
 }
 

@@ -30,7 +30,7 @@ fn sorted_blocks(bytes: [u8], page_size: PageSize) -> List<u8> {
 
 // Sorts some records on the core that found them, if there are enough for a segment of their own.
 pub fn Space.batch_of(self, take bytes: List<u8>, page_size: PageSize) -> Batch {
-  if bytes.size > @piece_bytes / 2 {
+  if bytes.size > @piece_bytes / 8 {
     :sorted(sorted_blocks(bytes, page_size))
   } else {
     :loose(bytes)

@@ -8,7 +8,7 @@ import ./pages { Head }
 import ./scans { Query, Work }
 import ./storage { Table }
 import ./streaming
-import ./schema
+import ./schema { Finder }
 
 // What an entry adds to a stretch's work, in terms of the bytes that could be read in that time.
 const entry_cost = 128
@@ -57,30 +57,19 @@ inline fn row_at(contents: [u8], place: Place, edit spans: List<Span>) -> [u8] {
 }
 
 fn Lookups.fetch(self, source: Table, column: Size, output: Output) -> Lines {
-  var lines = Lines {}, spans = List<Span>()
-  own_file = source.reopen_rows()
+  var lines = Lines {}, spans = List<Span>(), reader = source.page_reader()
+  finder = Finder(source.columns(), column)
   for on_page in @entries.chunks_by(entry => entry.place.page) {
     first = on_page[0].place
     if first.page >= source.page_count() { fail scans.stray(first) }
-    source.read_pages_by(
-      own_file,
-      source.page_size(),
-      first.page,
-      first.page + 1,
-      (_, contents) => {
-        spans.clear()
-        for entry in on_page {
-          row = row_at(contents, entry.place, edit spans)
-          if schema.cell_at(row, column) != entry.key_in(@keys.contents()) {
-            fail scans.stray(entry.place)
-          }
-
-          lines.add(output, source.columns(), row)
-        }
-
-        true
-      },
-    )
+    spans.clear()
+    reader.read(first.page, contents => {
+      for entry in on_page {
+        row = row_at(contents, entry.place, edit spans)
+        if finder.cell_in(row) != entry.key_in(@keys.contents()) { fail scans.stray(entry.place) }
+        lines.add(output, source.columns(), row)
+      }
+    })
   }
 
   lines

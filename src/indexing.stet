@@ -16,7 +16,7 @@ import ./schema { Finder }
 fn entries_on(source: Table, piece: Run, column: Size, first: Place, space: Space) -> Batch {
   var found = Buffer(2 * space.piece_bytes)
   finder = Finder(source.columns(), column)
-  source.read_pages(piece.first, piece.end, (page, contents) => {
+  source.read_pages(piece.first, piece.end, storage.usual_read_size, (page, contents) => {
     storage.each_row_on(page, contents, (place, row) => {
       if page == first.page and place.slot < first.slot { return }
       key = finder.cell_in(row) else fail storage.damaged_rows(page)

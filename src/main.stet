@@ -1,5 +1,6 @@
 // The command line of `pace`.
 import cli
+import cores
 import csv
 import io
 import ./csv_input
@@ -12,6 +13,9 @@ import ./statistics
 import ./storage { Layout, Table }
 
 const default_memory = 16 << 20
+
+// Each takes memory, and more would only wait for the steps that have to go in order.
+const most_cores = 8
 
 // What an insert may take for an index's new entries, beyond which they spill.
 const insert_memory = 4 << 20
@@ -171,6 +175,7 @@ fn run(command: Command) {
 
 fn main() -> u8 {
   command = cli.read<Command>("pace") catch e { return cli.report(e) }
+  cores.at_most(most_cores)
   run(command) catch e {
     return io.report(if e is Mistake(_) | schema.BadValue(_) { 2 } else { 1 }, "pace: {e}")
   }

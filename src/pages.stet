@@ -44,12 +44,6 @@ pub fn put_block(edit out: List<u8>, page: Size, contents: [u8], page_size: Page
   out.grow_to(out.size.round_up(page_size), 0)
 }
 
-pub fn padded_block(page: Size, contents: [u8], page_size: PageSize) -> List<u8> {
-  var block = List<u8>()
-  put_block(edit block, page, contents, page_size)
-  block
-}
-
 // Counts the pages that are read or written. A transfer is a seek unless it starts where the one
 // before it in the same file ended.
 pub data Meter { pages: Size = 0, seeks: Size = 0 }

@@ -6,7 +6,7 @@ with Fs, Disk, FileInfo, FileControl = FakeDisk.new()
 test "blocks of any size read back, one after another" (sizes: List<u8>) {
   var saved = List<u8>()
   for size in sizes {
-    saved.extend(padded_block(saved.size / 64, List.filled(size, size), 64))
+    put_block(edit saved, saved.size / 64, List.filled(size, size), 64)
   }
 
   Fs.files["blocks"] = saved

@@ -51,14 +51,6 @@ pub fn Column.cell_of(self, text: Str) -> List<u8> {
   }
 }
 
-// Returns none if the bytes aren't a cell of this column.
-pub fn Column.text_of(self, cell: [u8]) -> Text? {
-  match @kind {
-    :text => copy try cell.utf8()
-    :int => if cell.size == 8 { "{unbiased(cell.load_be64(0))}" } else { none }
-  }
-}
-
 pub fn encode_row(columns: [Column], texts: [Text]) -> Row {
   require texts.size == columns.size
 
@@ -70,25 +62,8 @@ pub fn encode_row(columns: [Column], texts: [Text]) -> Row {
   row
 }
 
-// Returns none if the bytes aren't a row with these columns.
-pub fn decode_row(columns: [Column], row: [u8]) -> List<Text>? {
-  var cells = cursor.new(row), texts = List<Text>()
-  for column in columns {
-    cell = cells.length_prefixed() catch _ { return none }
-    texts.push(try column.text_of(cell))
-  }
-
-  if cells.is_at_end() { texts } else { none }
-}
-
-// Finds one cell without decoding the others. Returns none if the row ends before it.
-pub inline fn cell_at(row: [u8], column: Size) -> [u8]? {
-  var span = try buffers.span_at(row, 0)
-  for _ in 0..column { span = try buffers.span_at(row, span.end) }
-  row[span.start..span.end]
-}
-
-// Finds one column's cells more quickly, since an integer's cell always takes the same room.
+// Finds one column's cell in a row. It needn't look at integers' cells, which all take the same
+// room.
 pub type Finder {
   from_end: Size,  // where the cell starts, if it and all after it are integers, and otherwise 0
   // where the first cell that isn't an integer starts, or this one if it's sooner

@@ -1,3 +1,5 @@
+import ./plain_rows { cell_at, decode_row }
+
 const size = Column { name: "size", kind: :int }
 const title = Column { name: "title", kind: :text }
 

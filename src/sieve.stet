@@ -85,7 +85,7 @@ fn Sieve.sift(self, source: Table, piece: Run, space: Space, room: Size?) -> (Fo
 
   // A piece that may be left early is read whole, so that the pages that count are those read.
   read_size = if room is none { storage.usual_read_size } else { piece_size }
-  source.read_pages_by(none, read_size, piece.first, piece.end, (page, contents) => {
+  source.read_pages(piece.first, piece.end, read_size, (page, contents) => {
     window.list_candidates(page, contents, finder, edit candidates)
     var matches: Size = 0
     for candidate in candidates {

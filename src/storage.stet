@@ -177,55 +177,69 @@ pub inline fn each_row_on<E>(page: Size, contents: [u8], visit: fn(Place, [u8]) 
   }
 }
 
-// Cores that read many single pages through one open file hold each other up, so each can have its
-// own. This is none if the file can't be opened again, as when the table has been moved.
-pub fn Table.reopen_rows(self) -> io.File? {
-  file = io.open(rows_path(@folder)) catch _ { return none }
-  if file.stat().is_same_file(@rows_file.stat()) { file } else { none }
+// Reads whole pages from `first` on, into a buffer that's a multiple of their size.
+fn Table.read_blocks(self, file: io.File, first: Size, edit blocks: [u8]) {
+  if not pages.read_into(file, first * @page_size(), edit blocks) {
+    fail pages.damaged_page(file, first)
+  }
+}
+
+// The page that's still filling came with the catalog, so it has no block.
+fn Table.contents_of(self, page: Size, blocks: [u8], at: Size) -> [u8] {
+  if page >= @catalog.full_pages { return @catalog.last_page }
+  pages.unseal(page, blocks[at..at + @page_size()]) else fail pages.damaged_page(@rows_file, page)
 }
 
 // This much stays in a core's own cache.
 pub const usual_read_size = 64 << 10
 
-// Reads the pages in `first..end`, and visits each one's contents until that gives false.
-pub fn Table.read_pages<E>(self, first: Size, end: Size, visit: fn(Size, [u8]) -> Bool fails E) {
-  @read_pages_by(none, usual_read_size, first, end, visit)
-}
-
-// Does the same through a file from `reopen_rows`, about `read_size` bytes at a time.
-pub fn Table.read_pages_by<E>(
+// Reads the pages in `first..end`, about `read_size` bytes at a time, and visits each one's
+// contents until that gives false.
+pub fn Table.read_pages<E>(
   self,
-  own_file: io.File?,
-  read_size: Size,
   first: Size,
   end: Size,
+  read_size: Size,
   visit: fn(Size, [u8]) -> Bool fails E,
 ) {
-  require first <= end <= @page_count()
+  require first <= end <= @page_count(), read_size > 0
 
-  file = if own_file is some(own) { own } else { @rows_file }
   (page_size, full_end) = (@page_size(), max(min(end, @catalog.full_pages), first))
   per_read = min(read_size.ceil_div(page_size), full_end - first)
   var blocks = List.filled(per_read * page_size, u8(0)), next = blocks.size
   for page in first..end {
     if page < full_end and next == blocks.size {
       blocks.truncate((full_end - page) * page_size)
-      if not pages.read_into(file, page * page_size, edit blocks) {
-        fail pages.damaged_page(file, page)
-      }
-
+      @read_blocks(@rows_file, page, edit blocks)
       next = 0
     }
 
-    contents = if page < full_end {
-      pages.unseal(page, blocks[next..next + page_size]) else fail pages.damaged_page(file, page)
-    } else {
-      @catalog.last_page[..]
-    }
-
-    if not visit(page, contents) { return }
+    if not visit(page, @contents_of(page, blocks, next)) { return }
     next += page_size
   }
+}
+
+// Reads single pages, one after another. It has an open file of its own if it can, since cores that
+// share one hold each other up.
+pub type PageReader { source: read Table, own_file: io.File?, block: List<u8> }
+
+pub fn Table.page_reader(self) -> PageReader {
+  // The table may have been moved or replaced since it was opened.
+  var own_file = some(io.open(rows_path(@folder))) catch _ { none }
+  if own_file is some(file) and not file.stat().is_same_file(@rows_file.stat()) { own_file = none }
+  PageReader { source: self, own_file, block: List.filled(@page_size(), 0) }
+}
+
+// Reads a page, and visits its contents.
+pub fn PageReader.read<E>(edit self, page: Size, visit: fn([u8]) fails E) {
+  require page < @source.page_count()
+
+  if page < @source.catalog.full_pages {
+    file = if @own_file is some(own) { own } else { @source.rows_file }
+    @source.read_blocks(file, page, edit @block)
+  }
+
+  visit(@source.contents_of(page, @block, 0))
 }
 
 // Rows on their way into a table. If it's dropped before `commit`, the table stays as it was.

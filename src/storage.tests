@@ -3,6 +3,7 @@ import system { FakeDisk }
 import ./entries { Entry }
 import ./holding { Space }
 import ./pages { Damaged, Meter }
+import ./plain_rows
 import ./schema { Column, Range }
 
 with Fs, Disk, FileInfo, FileControl = FakeDisk.new()
@@ -25,8 +26,8 @@ fn insert_titles(titles: [Text]) {
   insert.commit()
 }
 
-fn each_row(media: Table, first: Size, end: Size, visit: fn(Place, [u8])) {
-  media.read_pages(first, end, (page, contents) => {
+fn each_row(media: Table, first: Size, end: Size, visit: fn(Place, [u8]), read_size: Size = 192) {
+  media.read_pages(first, end, read_size, (page, contents) => {
     each_row_on(page, contents, visit)
     true
   })
@@ -35,7 +36,7 @@ fn each_row(media: Table, first: Size, end: Size, visit: fn(Place, [u8])) {
 fn titles_in(media: Table) -> List<Text> {
   var titles = List<Text>()
   each_row(media, 0, media.page_count(), (_, row) => {
-    titles.append(schema.decode_row(media.columns(), row) else panic("it's a row"))
+    titles.append(plain_rows.decode_row(media.columns(), row) else panic("it's a row"))
   })
 
   titles
@@ -109,6 +110,23 @@ test "an open table doesn't see later inserts" {
   expect titles_in(media) == ["a".repeat(50), "b".repeat(20)]
 }
 
+test "an open table's pages can be read one by one, even once another has taken its place" {
+  create("media", layout)
+  insert_titles(["a".repeat(50), "b".repeat(50)])
+  media = open("media")
+  change = each(0..3)
+  if change > 0 { io.remove_tree("media") }
+  if change > 1 {
+    create("media", layout)
+    insert_titles(["c".repeat(50), "d".repeat(50)])
+  }
+
+  var reader = media.page_reader()
+  var found = List<List<u8>>()
+  for page in [1, 0] { reader.read(page, contents => found.push(contents)) }
+  expect found == [layout.stored_row(["b".repeat(50)]), layout.stored_row(["a".repeat(50)])]
+}
+
 test "an insert that fails leaves no rows" {
   create("media", layout)
   expect insert_titles(["a".repeat(54), "b", "c".repeat(55)]) fails :row_too_large(57, 56)
@@ -147,7 +165,7 @@ test "reading some pages asks the disk for just those" {
 
   var visited = List<Int>()
   calls_before = Disk.read_at.calls.size
-  each_row(media, first, end, (place, _) => visited.push(place.page))
+  each_row(media, first, end, (place, _) => visited.push(place.page), usual_read_size)
   expect visited == List.filled_by(end - first, at => first + at)
 
   // The seventh page isn't full, so it came with the catalog.

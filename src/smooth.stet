@@ -31,9 +31,9 @@ fn last_wanted_entry(source: Table, query: Query, edit meter: Meter) -> Entry? {
 // Reads the run around the page that `entry` points to. In a sorted scan it's only that entry's
 // turn, so the other matches are held.
 fn read_run(edit scan: Scan, edit map: PageMap, entry: Entry, run: Run) -> Sighting {
-  tested claim every page: Int { map.was_read(page) == (old map).was_read(page) }
-  tested claim before Scan.read_pages(_, first, end) { first == run.first and end == run.end }
-  tested claim Scan.read_pages.calls.size <= 1
+  claim every page: Int { map.was_read(page) == (old map).was_read(page) }
+  claim before Scan.read_pages(_, first, end) { first == run.first and end == run.end }
+  claim Scan.read_pages.calls.size <= 1
 
   has_neighbor = map.has_match_near(run, pace.dense_spacing)
   scan.sieve.pointed_to = entry
@@ -71,7 +71,7 @@ fn next_unread(edit scan: Scan, edit walk: Walk, map: PageMap) -> Entry? {
 
 pub fn follow_index(edit scan: Scan) {
   // No table page is read twice. A read that fails ends the scan.
-  tested claim before Scan.read_pages(_, first, end) {
+  claim before Scan.read_pages(_, first, end) {
     every Scan.read_pages(_, earlier_first, earlier_end) returned _ {
       earlier_end <= first or end <= earlier_first
     }

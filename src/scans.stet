@@ -48,15 +48,16 @@ pub fn Scan.is_over(self) -> Bool { @room() == 0 }
 // Reads the pages in `first..end`, and prints or holds each match. Returns what they had.
 pub fn Scan.read_pages(edit self, first: Size, end: Size) -> Found {
   page_size = @source.page_size()
-  is_sorted = @sieve.query.is_sorted
-  stretch_bytes = if is_sorted {
+  stretch_bytes = if @room() is not none {
+    sieve.limited_piece_bytes
+  } else if @sieve.query.is_sorted {
     pieces_between_spills * @space.piece_bytes
   } else {
-    (end - first) * page_size
+    max(end - first, 1) * page_size
   }
 
   var all = Found {}
-  for stretch in sieve.pieces_of(Run { first, end }, max(stretch_bytes, 1), page_size) {
+  for stretch in sieve.pieces_of(Run { first, end }, stretch_bytes, page_size) {
     @held_rows.make_room()
     var found = @sieve.read(@source, stretch, @space, @room())
     @head.transfer(stretch.first, found.pages, edit @work.table_reads)

@@ -143,6 +143,13 @@ test "the smooth scan asks the disk for the pages of its runs, each once" {
   expect asked.size == work.index_reads.pages
 }
 
+test "a scan that stops early doesn't count the page that's still filling" {
+  source = table_of(List.filled(40, 0))
+  (limit, pages_read) = each((1, 9), (36, 9), (37, 10))
+  work = scanned(:table, source, Query { ..query_of(none, none), limit }, 0).1
+  expect work.table_reads == pages.Meter { pages: pages_read, seeks: 1 }
+}
+
 test "the plain scans cost what they should" {
   // Each of the ten pages has the keys 0, 1, 2 and 3.
   source = table_of(List.filled_by(40, id => id % 4))

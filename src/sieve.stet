@@ -15,7 +15,7 @@ import ./schema { Finder, Range }
 import ./storage { Table }
 
 // A scan with a limit reads this much at a time, on one core, so that it can stop.
-const limited_piece_bytes = 1 << 20
+pub const limited_piece_bytes = 1 << 20
 
 // What to look for.
 pub data Sieve {
@@ -79,7 +79,10 @@ inline fn Window.confirms(self, key: [u8], range: Range) -> Bool {
 // Reads one piece, and stops once it has `room` lines.
 fn Sieve.sift(self, source: Table, piece: Run, space: Space, room: Size?) -> (Found, Lines) {
   piece_size = (piece.end - piece.first) * source.page_size()
-  var found = Found { pages: piece.end - piece.first }, candidates = List<Candidate>()
+
+  // The page that's still filling isn't in the file, so it only counts once the scan gets to it.
+  var found = Found { pages: min(piece.end, source.catalog.full_pages) - piece.first }
+  var candidates = List<Candidate>()
   var lines = Lines { text: Buffer(piece_size) }, early = Buffer(piece_size + piece_size / 2)
   (window, finder) = (window_of(@query.range), Finder(source.columns(), @query.column))
 
@@ -87,6 +90,7 @@ fn Sieve.sift(self, source: Table, piece: Run, space: Space, room: Size?) -> (Fo
   read_size = if room is none { storage.usual_read_size } else { piece_size }
   source.read_pages(piece.first, piece.end, read_size, (page, contents) => {
     window.list_candidates(page, contents, finder, edit candidates)
+    found.pages = max(found.pages, page + 1 - piece.first)
     var matches: Size = 0
     for candidate in candidates {
       row = contents[Int(candidate.start)..Int(candidate.end)]

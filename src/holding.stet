@@ -14,9 +14,21 @@ import ./streaming
 // Only one core at a time can write to a file, so the spills are dealt out to several.
 const file_count = 4
 
+const usual_piece_bytes = 256 << 10
+
 // The rows in memory take at most `memory` bytes, and the rest spill to files in `spill_folder`.
 // A core works on about `piece_bytes` at a time.
-pub data Space { memory: Size, spill_folder: Path, piece_bytes: Size = 256 << 10 }
+pub data Space { memory: Size, spill_folder: Path, piece_bytes: Size = usual_piece_bytes }
+
+// Someone who allows little memory for the rows doesn't want much spent on sorting them either.
+pub fn Space.for_sorting(memory: Size, spill_folder: Path) -> Space {
+  quarter = u64(min(memory, 4 * usual_piece_bytes) / 4)
+  Space {
+    memory,
+    spill_folder,
+    piece_bytes: Int(1 << quarter.bit_width()).clamp(32 << 10, usual_piece_bytes),
+  }
+}
 
 // Rows on their way to being held.
 pub type Batch = loose(List<u8>) | sorted(List<u8>)

@@ -117,3 +117,9 @@ test "a full disk is a failure" {
   Fs.free_bytes = 0
   expect holding.hold(many_rows()) fails io.Error { reason: :full, .. }
 }
+
+test "less memory means smaller pieces, within bounds" {
+  (memory, kilobytes) =
+    each((0, 32), (100_000, 32), (400_000, 128), (1_000_000, 256), (1 << 50, 256))
+  expect Space.for_sorting(memory, "spills").piece_bytes == kilobytes << 10
+}

@@ -99,7 +99,7 @@ fn create(folder: Path, descriptions: [Text], options: Create) {
 
 fn insert(folder: Path, file: Path?) {
   input = io.reader_or_stdin(file)
-  space = space_of(insert_memory)
+  space = Space.for_sorting(insert_memory, io.temp_folder())
   pending = csv_input.add_rows(input, storage.begin_insert(folder, space), space.piece_bytes)
   count = pending.row_count
   pending.commit()
@@ -116,7 +116,17 @@ fn query_of(source: Table, name: Str, search: Search) -> Query {
   Query { column, range, is_sorted: search.sorted, limit: search.limit }
 }
 
-fn space_of(memory: Size) -> Space { Space { memory, spill_folder: io.temp_folder() } }
+// Also keeps a sort with very little memory on one core. Its pieces are too small to gain from
+// more, and each core has a heap of its own.
+fn make_space(search: Search) -> Space {
+  if not search.sorted {
+    return Space { memory: search.memory, spill_folder: io.temp_folder() }
+  }
+
+  space = Space.for_sorting(search.memory, io.temp_folder())
+  if space.piece_bytes < 128 << 10 { cores.at_most(1) }
+  space
+}
 
 fn csv_line(cells: [Text]) -> Text {
   var line = ""
@@ -134,7 +144,7 @@ fn scan(folder: Path, column: Str, search: Search, method: Method) {
   if method is not :table { _ = source.index_of(query.column) }
   io.with_stdout(print => {
     print(csv_line(source.columns().map(each_column => each_column.name)))
-    _ = scans.run(method, source, query, space_of(search.memory), :csv)
+    _ = scans.run(method, source, query, make_space(search), :csv)
   })
 }
 
@@ -142,7 +152,7 @@ fn scan(folder: Path, column: Str, search: Search, method: Method) {
 fn compare(folder: Path, column: Str, search: Search, options: Compare) {
   source = storage.open(folder)
   query = query_of(source, column, search)
-  space = space_of(search.memory)
+  space = make_space(search)
   results = Method.all.map(method => (method, scans.run(method, source, query, space, :count)))
 
   var text = report.costs(results, Int(options.seek_cost))

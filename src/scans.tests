@@ -203,3 +203,18 @@ test "the first screen of a long sorted list costs only its own pages" {
   expect ids == [0, 160, 320, 480, 640]
   expect work.table_reads.pages == 5 and work.spill_traffic.pages == 0
 }
+
+test "a row that isn't what the index says is a failure, even if it was held" {
+  // Each page has two matches, and the second is held until the index reaches it.
+  keys = List.filled_by(40, id => if id % 4 < 2 { 10 * id } else { 1000 })
+  var other_keys = copy keys
+  other_keys[each(0, 1)] += each(1, 2000)
+  _ = table_of(other_keys)
+  other_rows = io.read("table/rows.pace")
+  io.remove_tree("table")
+  _ = table_of(keys)
+  io.save("table/rows.pace", other_rows)
+
+  query = query_of(0, 999, is_sorted: true)
+  expect scanned(each(:smooth, :index), storage.open("table"), query, 0) fails pages.Damaged { .. }
+}

@@ -1,5 +1,4 @@
 // Reads and writes short runs of bytes, in the loops that run once for each row.
-import hint
 import leb128
 
 // The bytes `start..end` of something.
@@ -15,7 +14,6 @@ pub inline fn span_at(bytes: [u8], at: Size) -> Span? {
 }
 
 fn long_span_at(bytes: [u8], at: Size) -> Span? {
-  hint.no_inline()
   var start: Int = at
   size = try leb128.read(bytes, edit start)
   if size > u64(bytes.size - start) { return none }
@@ -82,7 +80,6 @@ pub inline fn Buffer.add_with<E>(edit self, room: Size, fill: fn(edit [u8]) -> S
 
 // It grows in small steps, so that memory isn't touched long before it's needed.
 fn Buffer.grow(edit self, room: Size) {
-  hint.no_inline()
   size = @size + room + min(@size, 4096)
   if @bytes.size < @likely_size / 8 <= size {
     @bytes.reserve_exact(max(@likely_size - @bytes.size, 0))

@@ -1,5 +1,4 @@
 // Writes stored rows as lines of CSV, straight from their bytes.
-import hint
 import ./buffers { Buffer }
 import ./pages { Damaged }
 import ./schema { Column }
@@ -34,7 +33,6 @@ inline fn store_leading_digits(edit out: [u8], at: Size, number: u64) -> Size {
 }
 
 fn store_any_int(edit out: [u8], at: Size, number: Int) -> Size {
-  hint.no_inline()
   var end = at
   if number < 0 {
     out[end] = '-'
@@ -85,7 +83,6 @@ inline fn is_plain(text: [u8]) -> Bool {
 
 // Quotes a cell just where lib/csv would.
 fn store_any_text(edit out: [u8], at: Size, text: [u8], is_alone: Bool) -> Size {
-  hint.no_inline()
   if text.utf8() is none { fail damaged_row() }
   is_quoted = text.find_in(needs_quotes) is not none
     or text.starts_with("\u{feff}")

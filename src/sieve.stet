@@ -1,7 +1,6 @@
 // Finds the matches in a stretch of the table. A long one is cut into pieces, which the cores
 // share.
 import cores
-import hint
 import ./buffers { Buffer }
 import ./entries { Entry, Place }
 import ./holding { Batch, Space }
@@ -55,7 +54,6 @@ fn Window.list_candidates(
   finder: Finder,
   edit candidates: List<Candidate>,
 ) {
-  hint.no_inline()
   candidates.clear()
   var at: Size = 0, slot: u32 = 0
   while at < contents.size {

@@ -8,6 +8,9 @@
   scan that changes pace. The plain index scan is the yardstick, and reads a page again whenever
   the index comes back to it.
 - **What is index order among equal keys?** The order in which the rows were inserted.
+- **May tuning change the costs that `compare` prints?** They're taken to be measurements, so they
+  follow the engine. Its rows, table pages and runs are what they were before the tuning. Its index
+  pages, spill pages, seeks and costs can differ.
 
 ## Rules that must always hold
 1. I get every row that matches exactly once, and no other row.
@@ -34,7 +37,15 @@
   they began.
 - Statistics only change on `analyze`. If they're damaged, `compare` fails until the next one.
 - In `compare`, a read or write is a seek unless it starts where the last one in that file ended.
-  Spill pages count once when they're written and once when they're read. Opening the table is free.
-- `--memory` covers the held rows. Each spill file that's open keeps one more page in memory.
+  Each spill counts as a file of its own, and its pages count once when they're written and once
+  when they're read. Opening the table is free.
+- After small inserts, an index has a second tree for the latest rows, and `compare` counts the
+  pages and seeks of both.
+- `--memory` covers the held rows. Each spill keeps up to one more page in memory, so a
+  very small one isn't written at all. The matches in the stretch of table that's being read, up to
+  2 MiB or one page, only count as held once the scan goes on to read more.
+- Sorting takes about 4 MB for each core beyond `--memory`. With less than 256 KiB of `--memory`, a
+  sorted scan keeps to one core and smaller buffers.
+- The first release refuses a table that this one has created or inserted into, as damaged.
 - The exit code is 2 for a mistake in the command line, and 1 for any other failure. A scan that
   fails may already have printed some rows.

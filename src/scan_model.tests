@@ -1,0 +1,139 @@
+// Compares the scans' whole output with a plain model's, on tables that have grown by several
+// inserts, and with keys that their first eight bytes don't tell apart.
+import random { Rng }
+import system { FakeDisk, FakeStdout }
+import ./holding { Space }
+import ./scans { Method, Query }
+import ./schema { Column, Range }
+import ./storage { Layout, Table }
+
+with Fs, Disk, FileInfo, FileControl = FakeDisk.new(), Stdout = FakeStdout.new()
+
+const columns: List<Column> = [
+  Column { name: "id", kind: :int },
+  Column { name: "name", kind: :text },
+  Column { name: "number", kind: :int },
+]
+
+data Row { id: Int, name: Text, number: Int }
+type Names = short | eight_alike | sixteen_alike | zero_ends | cities | same
+
+fn name_of(names: Names, edit rng: Rng) -> Text {
+  ending = List.filled_by(rng.below(4), _ => ["\u{0}", "a", "é"][rng.below(3)]).join("")
+  match names {
+    :short => ending
+    :eight_alike => "holidays"[..7 + rng.below(2)] + ending
+    :sixteen_alike => "holidays-in-1999"[..14 + rng.below(3)] + ending
+    :zero_ends => "a" + "\u{0}".repeat(rng.below(18))
+    :cities => "city-{rng.below(1200).zero_pad(4)}"
+    :same => "the same name"
+  }
+}
+
+// These are next to the least and greatest integers, and to those where a byte carries.
+fn number_of(edit rng: Rng) -> Int {
+  middle = [Int.min_value() + 2, -256, 0, 256, 1 << 32, Int.max_value() - 2][rng.below(6)]
+  middle - 2 + rng.below(5)
+}
+
+// Makes the table by inserts of these sizes, and returns its rows.
+fn grow_table(sizes: [Int], names: [Names], edit rng: Rng) -> List<Row> {
+  storage.create("table", Layout { columns, indexed: [1, 2], page_size: 160 })
+  space = Space { memory: [0, 1 << 20][rng.below(2)], spill_folder: "table", piece_bytes: 320 }
+  var rows = List<Row>()
+  for size in sizes {
+    var insert = storage.begin_insert("table", space)
+    for _ in 0..size {
+      name = name_of(names[rng.below(names.size)], edit rng)
+      row = Row { id: rows.size, name, number: number_of(edit rng) }
+      insert.add(insert.layout().stored_row(["{row.id}", row.name, "{row.number}"]))
+      rows.push(row)
+    }
+
+    insert.commit()
+  }
+
+  rows
+}
+
+// The rows from one to another, by name or by number.
+data Search { is_by_name: Bool, from: Row?, to: Row? }
+
+fn Search.is_less(self, a: Row, b: Row) -> Bool {
+  if @is_by_name { a.name < b.name } else { a.number < b.number }
+}
+
+// The model: the lines of the rows that match, by key and then as they were inserted.
+fn Search.expected(self, rows: [Row]) -> List<Text> {
+  var matching = rows.filter(row => {
+    not @is_less(row, @from else row) and not @is_less(@to else row, row)
+  })
+
+  matching.sort_with((a, b) => @is_less(a, b))
+  matching.map(row => "{row.id},{row.name},{row.number}")
+}
+
+fn Search.cell_of(self, row: Row) -> List<u8> {
+  if @is_by_name { columns[1].cell_of(row.name) } else { columns[2].cell_of("{row.number}") }
+}
+
+fn Search.query(self, is_sorted: Bool, limit: Size?) -> Query {
+  range = Range { from: @from.map(row => @cell_of(row)), to: @to.map(row => @cell_of(row)) }
+  Query { column: if @is_by_name { 1 } else { 2 }, range, is_sorted, limit }
+}
+
+fn any_end(names: [Names], edit rng: Rng) -> Row? {
+  if rng.below(4) == 0 { return none }
+  Row { id: 0, name: name_of(names[rng.below(names.size)], edit rng), number: number_of(edit rng) }
+}
+
+fn printed(method: Method, source: Table, query: Query, space: Space) -> List<Text> {
+  start = Stdout.out.size
+  work = scans.run(method, source, query, space, :csv)
+  lines = Stdout.out[start..].lines().map(line => line.utf8_lossy())
+  expect work.rows == lines.size
+  lines
+}
+
+fn check_searches(rows: [Row], names: [Names], edit rng: Rng) {
+  source = storage.open("table")
+  for is_by_name in [true, true, true, false] {
+    search = Search { is_by_name, from: any_end(names, edit rng), to: any_end(names, edit rng) }
+    expected = search.expected(rows)
+    limit = rng.below(expected.size + 2)
+    space = Space {
+      memory: [0, 700, 1 << 20][rng.below(3)],
+      spill_folder: "table",
+      piece_bytes: [32, 320, 4096][rng.below(3)],
+    }
+
+    for method in Method.all {
+      expect printed(method, source, search.query(true, none), space) == expected
+      expect printed(method, source, search.query(true, limit), space)
+        == expected.first_items(limit)
+      expect printed(method, source, search.query(false, none), space).sorted() == expected.sorted()
+
+      some_lines = printed(method, source, search.query(false, limit), space)
+      expect some_lines.size == Set.of(some_lines).size == min(limit, expected.size)
+      expect Set.of(expected).has_all(Set.of(some_lines))
+    }
+  }
+}
+
+type Inserts = List<u8> where it.size <= 4
+
+test "every method prints what the model does" (inserts: Inserts, a: Names, b: Names, seed: Int) {
+  var rng = random.new(seed)
+  rows = grow_table(inserts.map(size => Int(size)), [a, b], edit rng)
+  check_searches(rows, [a, b], edit rng)
+}
+
+test "so it does when both of an index's trees have the same kind of keys" {
+  names = each(Names.all)
+  var rng = random.new(Int(names))
+  rows = grow_table([300, 40, 1, 30], [names], edit rng)
+  source = storage.open("table")
+  catalog = source.catalog
+  expect catalog.base?.row_count == 300 and catalog.trees.all(tree => tree.levels > 1)
+  check_searches(rows, [names], edit rng)
+}

@@ -46,6 +46,10 @@
   2 MiB or one page, only count as held once the scan goes on to read more.
 - Sorting takes about 4 MB for each core beyond `--memory`. With less than 256 KiB of `--memory`, a
   sorted scan keeps to one core and smaller buffers.
-- The first release refuses a table that this one has created or inserted into, as damaged.
+- A file from another table counts as damaged. There are two exceptions for rows.pace: one from a
+  copy of the same table, and one between two tables that earlier releases created.
+- An indexes-N.pace that an earlier release wrote isn't tied to its table. The next insert replaces
+  it, unless there's still no row after those N.
+- Earlier releases refuse a table that this one has created or inserted into, as damaged.
 - The exit code is 2 for a mistake in the command line, and 1 for any other failure. A scan that
   fails may already have printed some rows.

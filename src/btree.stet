@@ -7,19 +7,25 @@ import io
 import ./buffers { Buffer }
 import ./entries { Entry, Place, Stored }
 import ./keys
-import ./pages { Head, Meter, PageSize }
+import ./pages { Head, Meter, PageSize, Stamp }
 import ./schema { Range }
 
 // Fewer and larger writes are much cheaper for the system.
 const write_size = 256 << 10
 
 // A tree with no entries has no levels.
-pub data Tree { levels: u8 = 0, root: Size = 0, leaves_end: Size = 0 }
+pub data Tree {
+  levels: u8 = 0,
+  root: Size = 0,
+  leaves_end: Size = 0,
+  stamp: Stamp = pages.unstamped,
+}
 
 // Writes a tree at the end of a file, a level at a time.
 pub type Builder {
   out: Writer,
   page_size: PageSize,
+  stamp: Stamp,
   unwritten: List<u8> = [],  // whole nodes
   node: Buffer = Buffer(),
   count: Size = 0,    // the entries in the node
@@ -27,7 +33,10 @@ pub type Builder {
   parents: List<Entry> = [],
 }
 
-pub fn Builder.new(take out: Writer, page_size: PageSize) -> Builder { Builder { out, page_size } }
+pub fn Builder.new(take out: Writer, page_size: PageSize) -> Builder {
+  Builder { out, page_size, stamp: pages.new_stamp() }
+}
+
 fn Builder.next_page(self) -> Size { (@out.position() + @unwritten.size) / @page_size }
 
 // A node takes two entries however long they are, or the levels might never narrow to a root.
@@ -65,7 +74,7 @@ fn Builder.end_node(edit self) {
   page = @next_page()
   (last, _) = entries.stored_at(@node.contents(), @last_at) else panic("a node has an entry")
   @parents.push(Entry { key: last.key_in(@node.contents()), place: Place { page, slot: 0 } })
-  pages.put_block(edit @unwritten, page, @node.contents(), @page_size)
+  pages.put_block(edit @unwritten, page, @node.contents(), @page_size, @stamp)
   @node.clear()
   @count = 0
   if @unwritten.size >= write_size {
@@ -92,12 +101,13 @@ pub fn Builder.finish(take self) -> (Tree, Writer) {
   }
 
   @out.add(@unwritten)
-  (Tree { levels, root: level[0].place.page, leaves_end }, take @out)
+  (Tree { levels, root: level[0].place.page, leaves_end, stamp: @stamp }, take @out)
 }
 
 // The entries of one tree whose keys are in a range. A leaf is only read once it's needed.
 type Leaves {
   page_size: PageSize,
+  stamp: Stamp,
   range: Range,
   next_page: Size,
   leaves_end: Size,
@@ -115,7 +125,7 @@ fn Tree.leaves(
   range: Range,
   edit meter: Meter,
 ) -> Leaves {
-  var leaves = Leaves { page_size, range, next_page: @root, leaves_end: @leaves_end }
+  var leaves = Leaves { page_size, stamp: @stamp, range, next_page: @root, leaves_end: @leaves_end }
   for _ in 1..@levels {
     leaves.read_node(file, edit meter)
     child = leaves.stored.get(leaves.at) else {
@@ -133,7 +143,7 @@ fn Tree.leaves(
 // Reads the next node, and goes to its first entry that isn't before the range.
 fn Leaves.read_node(edit self, file: io.File, edit meter: Meter) {
   page = @next_page
-  block = pages.read_block(file, @page_size, page)
+  block = pages.read_block(file, @page_size, page, @stamp)
   @head.transfer(page, block.next_page - page, edit meter)
   @next_page = block.next_page
   @node = take block.contents

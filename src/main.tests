@@ -270,6 +270,65 @@ test "a damaged file gives the right rows or an error, and never wrong rows" (
   })
 }
 
+// Adds 70 rows, which is enough for a base, with the keys from `first` on.
+fn insert_keys(name: Str, first: Int) {
+  rows = List.filled_by(70, at => "{first + at},{"x".repeat(20)}\n")
+  _ = output_of("insert {name}", "key,note\n" + rows.join(""))
+}
+
+fn copy_file(name: Str, from: Str, to: Str) {
+  write_file("{to}/{name}", read_file_bytes("{from}/{name}") else panic("the table has this file"))
+}
+
+fn expect_damaged(arguments: Str) {
+  outcome = run_command(arguments)
+  expect outcome.exit_code == 1 and outcome.stderr.starts_with("pace: damaged data in")
+  expect outcome.stdout.lines().size <= 1
+}
+
+test "a file from another table of the same shape is refused" with scenarios {
+  (name, method) = each(
+    ("indexes-70.pace", "smooth"),
+    ("indexes-70.pace", "index"),
+    ("rows.pace", "smooth"),
+    ("rows.pace", "index"),
+    ("rows.pace", "table"),
+    ("catalog.pace", "smooth"),
+    ("catalog.pace", "index"),
+    ("catalog.pace", "table"),
+  )
+
+  with_media(() => {
+    for (folder, first) in [("ours", 1), ("theirs", 1001)] {
+      _ = output_of("create {folder} key:int note:text --index key --page-size 64")
+      insert_keys(folder, first)
+    }
+
+    scan = "scan ours key --from 5 --to 7 --method {method}"
+    expect ids_of(scan) == "5 6 7"
+    copy_file(name, "theirs", "ours")
+    expect_damaged(scan)
+  })
+}
+
+test "so is a base from a copy of the table that has since had other rows" with scenarios {
+  with_media(() => {
+    for folder in ["ours", "theirs"] {
+      _ = output_of("create {folder} key:int note:text --index key --page-size 64")
+    }
+
+    copy_file("catalog.pace", "ours", "theirs")
+    insert_keys("ours", 1)
+    insert_keys("theirs", 1001)
+    copy_file("indexes-70.pace", "theirs", "ours")
+    expect_damaged("scan ours key --from 5 --to 7")
+
+    // Nor does an insert copy its entries into a new base.
+    expect run_command("insert ours", "key,note\n" + "0,{"x".repeat(20)}\n".repeat(70)).exit_code
+      == 1
+  })
+}
+
 // A table of 80 photos, as the first release wrote it, with its whole indexes in the catalog's
 // file.
 const first_release = embed "first_release/"
@@ -286,5 +345,24 @@ test "a table from the first release can be read, and can grow" with scenarios {
     _ = output_of("insert photos more.csv")
     expect ids_of("scan photos year --from 2028 --sorted") == "4 34 64 17 47 77 9"
     expect ids_of("scan photos title --sorted").words().count() == 83
+  })
+}
+
+// A table of 72 photos, as the second release wrote it, with 70 of them in a base that has no
+// stamp.
+const second_release = embed "second_release/"
+
+test "a table from the second release can be read, and its next row gets it a stamp"
+    with scenarios {
+  with_media(() => {
+    _ = output_of("create photos id:int")
+    for (name, contents) in second_release { write_file("photos/{name}", contents) }
+    scan = "scan photos year --from 2028 --sorted"
+    expect ids_of(scan) == "4 34 64 71 17 47"
+
+    _ = output_of("insert photos more.csv")
+    expect ids_of(scan) == "4 34 64 71 17 47 9"
+    expect read_file_bytes("photos/indexes-70.pace") is none
+    expect read_file_bytes("photos/indexes-75.pace") is not none
   })
 }

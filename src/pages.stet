@@ -16,9 +16,22 @@ Damaged is Shown {
   fn text(self) -> LogLine { "damaged data in {@what}" }
 }
 
-// The checksum covers the page's number, so a block that's in the wrong place doesn't pass.
-pub fn checksum(page: Size, contents: [u8]) -> u32 {
-  crc.crc32c(crc.crc32c(0, u64(page).le_bytes()), contents)
+// Says whose a block is. A table's rows have one and so does each tree, and the catalog keeps them.
+pub type Stamp = u32
+
+// For blocks that no other file refers to, and for those that earlier releases wrote.
+pub const unstamped: Stamp = 0
+
+pub fn new_stamp() -> Stamp {
+  claim result != unstamped
+
+  u32(1 + Random.below(u32.max_value()))
+}
+
+// The checksum covers the stamp and the page's number, so a block that's from another table or in
+// the wrong place doesn't pass.
+pub fn checksum(page: Size, contents: [u8], stamp: Stamp = unstamped) -> u32 {
+  crc.crc32c(crc.crc32c(stamp, u64(page).le_bytes()), contents)
 }
 
 // Returns the block for this page, without its padding.
@@ -31,14 +44,20 @@ pub fn seal(page: Size, contents: [u8]) -> List<u8> {
 }
 
 // Returns a block's contents, or none if it's damaged.
-pub fn unseal(page: Size, block: [u8]) -> [u8]? {
+pub fn unseal(page: Size, block: [u8], stamp: Stamp = unstamped) -> [u8]? {
   contents = try block.slice(header_size, header_size + try block.le32(4))
-  if block.le32(0) == checksum(page, contents) { contents } else { none }
+  if block.le32(0) == checksum(page, contents, stamp) { contents } else { none }
 }
 
 // Appends the block for this page to whole pages.
-pub fn put_block(edit out: List<u8>, page: Size, contents: [u8], page_size: PageSize) {
-  out.put_le32(checksum(page, contents))
+pub fn put_block(
+  edit out: List<u8>,
+  page: Size,
+  contents: [u8],
+  page_size: PageSize,
+  stamp: Stamp,
+) {
+  out.put_le32(checksum(page, contents, stamp))
   out.put_le32(u32(contents.size))
   out.extend(contents)
   out.grow_to(out.size.round_up(page_size), 0)
@@ -85,7 +104,7 @@ pub fn read_into(file: io.File, at: Size, edit buffer: [u8]) -> Bool {
 pub data Block { contents: List<u8>, next_page: Size }
 
 // Reads the block that starts at `page`, however many pages it has.
-pub fn read_block(file: io.File, page_size: PageSize, page: Size) -> Block {
+pub fn read_block(file: io.File, page_size: PageSize, page: Size, stamp: Stamp) -> Block {
   start = page.checked_mul(page_size) else fail damaged_page(file, page)
   var block = file.read_exact(start, page_size) else fail damaged_page(file, page)
   size = (header_size + Int(block.load_le32(4))).round_up(page_size)
@@ -95,6 +114,6 @@ pub fn read_block(file: io.File, page_size: PageSize, page: Size) -> Block {
     block.extend(rest)
   }
 
-  contents = unseal(page, block) else fail damaged_page(file, page)
+  contents = unseal(page, block, stamp) else fail damaged_page(file, page)
   Block { contents, next_page: page + size / page_size }
 }

@@ -204,17 +204,30 @@ test "the first screen of a long sorted list costs only its own pages" {
   expect work.table_reads.pages == 5 and work.spill_traffic.pages == 0
 }
 
+// Makes a table whose index is of `keys`, and whose full pages are sound, but have `other_keys`.
+fn mismatched_table(keys: [Int], other_keys: [Int]) -> Table {
+  other = table_of(other_keys)
+  io.remove_tree("table")
+  stamp = table_of(keys).catalog.rows_stamp
+  var blocks = List<u8>()
+  other.read_pages(0, other.catalog.full_pages, 72, (page, contents) => {
+    pages.put_block(edit blocks, page, contents, 72, stamp)
+    true
+  })
+
+  io.save("table/rows.pace", blocks)
+  storage.open("table")
+}
+
 test "a row that isn't what the index says is a failure, even if it was held" {
   // Each page has two matches, and the second is held until the index reaches it.
   keys = List.filled_by(40, id => if id % 4 < 2 { 10 * id } else { 1000 })
   var other_keys = copy keys
   other_keys[each(0, 1)] += each(1, 2000)
-  _ = table_of(other_keys)
-  other_rows = io.read("table/rows.pace")
-  io.remove_tree("table")
-  _ = table_of(keys)
-  io.save("table/rows.pace", other_rows)
+  source = mismatched_table(keys, other_keys)
 
   query = query_of(0, 999, is_sorted: true)
-  expect scanned(each(:smooth, :index), storage.open("table"), query, 0) fails pages.Damaged { .. }
+  expect scanned(each(:smooth, :index), source, query, 0) fails pages.Damaged {
+    what: "the index of page 0",
+  }
 }

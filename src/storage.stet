@@ -8,6 +8,8 @@
 // So a small insert only writes the later rows' indexes again, until there are enough of those rows
 // to make a new indexes-N.pace worthwhile.
 //
+// The catalog has the stamps of the other files' pages, so another table's files aren't believed.
+//
 // Nothing that a catalog counts is ever overwritten, so a reader needs no lock, and sees the table
 // as it was when it was opened.
 import bytes { Bytes }
@@ -19,7 +21,7 @@ import ./buffers
 import ./entries { Place }
 import ./holding { Space }
 import ./indexing
-import ./pages { Damaged, Meter, PageSize }
+import ./pages { Damaged, Meter, PageSize, Stamp }
 import ./schema { Column, Range }
 
 // What's chosen when a table is created.
@@ -47,12 +49,19 @@ pub data Catalog {
   full_pages: Size = 0,
   last_page: List<u8> = [],  // It still has room, so it's kept here, where changing it is atomic.
   base: Base? = none,
+  rows_stamp: Stamp = pages.unstamped,
 } where trees.size == layout.indexed.size
 
 Catalog is Bytes { is_saved = true }
 
 // Each small insert pays for the rows since the base, and a new base pays for all of them.
 fn Catalog.needs_new_base(self) -> Bool {
+  if @base is some(base) {
+    // A new base would have this one's name, and so would replace it before the catalog did.
+    if base.row_count == @row_count { return false }
+    if base.trees.any(tree => tree.stamp == pages.unstamped) { return true }
+  }
+
   base_pages = @base?.full_pages else 0
   not @trees.is_empty() and @full_pages - base_pages > max(base_pages / 32, 32)
 }
@@ -106,7 +115,7 @@ pub fn create(folder: Path, layout: Layout) {
   rows_file = io.open_to_write(rows_path(folder))
   if rows_file.size() > 0 { fail Refusal.table_exists }
   trees = List.filled(layout.indexed.size, Tree {})
-  io.save(catalog_path(folder), trailer(Catalog { layout, trees }))
+  io.save(catalog_path(folder), trailer(Catalog { layout, trees, rows_stamp: pages.new_stamp() }))
 }
 
 pub type Table {
@@ -187,7 +196,8 @@ fn Table.read_blocks(self, file: io.File, first: Size, edit blocks: [u8]) {
 // The page that's still filling came with the catalog, so it has no block.
 fn Table.contents_of(self, page: Size, blocks: [u8], at: Size) -> [u8] {
   if page >= @catalog.full_pages { return @catalog.last_page }
-  pages.unseal(page, blocks[at..at + @page_size()]) else fail pages.damaged_page(@rows_file, page)
+  block = blocks[at..at + @page_size()]
+  pages.unseal(page, block, @catalog.rows_stamp) else fail pages.damaged_page(@rows_file, page)
 }
 
 // This much stays in a core's own cache.
@@ -284,7 +294,13 @@ pub fn Insert.add(edit self, rows: [u8]) {
     if end - copied > left {
       catalog.last_page.extend(rows[copied..at])
       if blocks.is_empty() { blocks.reserve(rows.size + rows.size / 64 + page_size) }
-      pages.put_block(edit blocks, catalog.full_pages, catalog.last_page, page_size)
+      pages.put_block(
+        edit blocks,
+        catalog.full_pages,
+        catalog.last_page,
+        page_size,
+        catalog.rows_stamp,
+      )
       catalog.full_pages += 1
       catalog.last_page.clear()
       (copied, left) = (at, room)

@@ -98,6 +98,10 @@ fn create(folder: Path, descriptions: [Text], options: Create) {
 }
 
 fn insert(folder: Path, file: Path?) {
+  // It doesn't report rows that a crash could still lose.
+  claim before Console.print(_) { storage.Insert.commit returned _ }
+  claim if succeeds { storage.Insert.commit returned _ }
+
   input = io.reader_or_stdin(file)
   space = Space.for_sorting(insert_memory, io.temp_folder())
   pending = csv_input.add_rows(input, storage.begin_insert(folder, space), space.piece_bytes)

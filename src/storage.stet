@@ -19,7 +19,7 @@ import io
 import ./btree { Files, Tree, Walk }
 import ./buffers
 import ./entries { Place }
-import ./holding { Space }
+import ./holding { Holding, Space }
 import ./indexing
 import ./pages { Damaged, Meter, PageSize, Stamp }
 import ./schema { Column, Range }
@@ -264,6 +264,12 @@ pub type Insert {
 
 // Waits until no other insert is under way.
 pub fn begin_insert(folder: Path, space: Space) -> Insert {
+  // It only cuts off pages that the catalog doesn't count, as read once it has the lock.
+  claim before open(_) { io.lock returned _ }
+  claim before io.File.resize(_, size) {
+    any open returned before { size == before.catalog.full_pages * before.page_size() }
+  }
+
   lock = io.lock("{folder}/") catch io.Error { reason: :missing, .. } { fail Refusal.no_table }
   before = open(folder)
 
@@ -284,6 +290,14 @@ pub fn Insert.layout(self) -> read Layout { @table.catalog.layout }
 
 // Adds rows as `Layout.stored_row` gives them, one after another.
 pub fn Insert.add(edit self, rows: [u8]) {
+  // No page that's been counted is written over.
+  claim before io.File.write_at(_, at, _) {
+    at == (old @table).catalog.full_pages * (old @table).page_size()
+  }
+
+  claim @table.catalog.full_pages >= (old @table).catalog.full_pages
+  claim never uses files except [io.File.write_at]
+
   edit catalog = @table.catalog
   (page_size, room, first_page) =
     (catalog.layout.page_size, catalog.layout.room(), catalog.full_pages)
@@ -353,8 +367,54 @@ fn remove_other_bases(folder: Path, current: Base?) {
 }
 
 pub fn Insert.commit(take self) {
-  // The rows are durable before there's a catalog that counts them.
-  claim before file_changes.save_by_writer(_, _, _) { io.File.sync returned _ }
+  spec folder = (old @table).folder
+  spec old_base = (old @table).catalog.base
+  spec row_count = (old @table).catalog.row_count
+
+  // The rows are durable before there's a catalog that counts them, and so is each file in turn.
+  claim before io.File.sync(file) { identical(file, old @rows_file) }
+  claim before file_changes.save_by_writer(_, durable, _) { durable and io.File.sync returned _ }
+
+  // The base that's in use isn't written over.
+  claim before file_changes.save_by_writer(path, _, _) {
+    path == catalog_path(folder)
+      or (path == base_path(folder, row_count) and old_base?.row_count != row_count)
+  }
+
+  // The catalog counts the new rows. It names the base that was in use, or one that's been saved.
+  claim before trailer(catalog) {
+    catalog.row_count == row_count
+      and catalog.full_pages == (old @table).catalog.full_pages
+      and catalog.last_page == (old @table).catalog.last_page
+  }
+
+  claim before trailer(catalog) {
+    catalog.base == old_base
+      or (catalog.base is some(base)
+        and file_changes.save_by_writer(base_path(folder, base.row_count), _, _) returned _)
+  }
+
+  // Only a base is ever removed, and only once a catalog that doesn't name it has been saved.
+  claim before io.remove(path, _) {
+    file_changes.save_by_writer(catalog_path(folder), _, _) returned _
+      and last trailer(catalog) returned _
+      and any base_path(within, count) returned removed {
+        path == removed and within == folder and catalog.base?.row_count != count
+      }
+  }
+
+  claim if succeeds {
+    file_changes.save_by_writer(catalog_path(folder), _, _) returned _
+  }
+
+  claim never uses files except [
+    files.read,
+    io.File.sync,
+    file_changes.save_by_writer,
+    Writer.add,
+    Holding.make_room,
+    io.remove,
+  ]
 
   @rows_file.sync()
   has_new_base = @table.catalog.needs_new_base()

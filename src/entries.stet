@@ -12,7 +12,17 @@ pub data Entry { key: List<u8>, place: Place }
 Place is Ordered
 Entry is Ordered
 
+pub spec fn Place.precedes(self, other: Place) -> Bool {
+  @page < other.page or (@page == other.page and @slot < other.slot)
+}
+
+pub spec fn Entry.precedes(self, key: [u8], place: Place) -> Bool {
+  @key.less(key) or (@key == key and @place.precedes(place))
+}
+
 pub inline fn Entry.is_before(self, key: [u8], place: Place) -> Bool {
+  claim result == @precedes(key, place)
+
   match keys.compare(@key, key) {
     :less => true
     :equal => @place < place
@@ -25,6 +35,13 @@ pub inline fn Place.address(self, page_size: PageSize) -> u64 { u64(@page * page
 
 pub inline fn Place.at(address: u64, page_size: PageSize) -> Place {
   Place { page: Int(address / u64(page_size)), slot: Int(address % u64(page_size)) }
+}
+
+pub proof fn addresses_keep_order(a: Place, b: Place, page_size: PageSize) {
+  require a.slot < page_size, b.slot < page_size
+  require max(a.page, b.page) < Int.max_value() / page_size  // No file is larger.
+  claim (a.address(page_size) < b.address(page_size)) == a.precedes(b)
+  claim Place.at(a.address(page_size), page_size) == a
 }
 
 pub inline fn put(edit node: Buffer, key: [u8], place: Place) {

@@ -1,13 +1,32 @@
 // Compares keys by their bytes. Nearly every comparison is settled by the first eight.
 
-// The first eight bytes as a number, padded with zeros. A lesser word means a lesser key.
+spec fn padded(key: [u8]) -> [u8] { (key + repeated_byte(0, 8))[..8] }
+
+// The first eight bytes as a number, padded with zeros.
+pub spec fn first_word(key: [u8]) -> Int { big_endian(padded(key)) }
+
+// A lesser word means a lesser key.
+pub proof fn words_keep_order(a: [u8], b: [u8]) {
+  claim if first_word(a) < first_word(b) { a.less(b) }
+
+  big_endian_order(padded(a), padded(b))
+}
+
 pub inline fn word_of(key: [u8]) -> u64 {
+  claim result == first_word(key)
+
   if key.size >= 8 { key.load_be64(0) } else { key.load_le64_padded().swap_bytes() }
 }
 
 pub type Order = less | equal | greater
 
 pub inline fn compare(a: [u8], b: [u8]) -> Order {
+  claim (result is :less) == a.less(b)
+  claim (result is :equal) == (a == b)
+
+  proof words_keep_order(a, b)
+  proof words_keep_order(b, a)
+  proof big_endian_order(padded(a), padded(b))
   (a_word, b_word) = (word_of(a), word_of(b))
   if a_word != b_word {
     return if a_word < b_word { :less } else { :greater }

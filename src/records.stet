@@ -41,6 +41,10 @@ pub fn count(records: [u8]) -> Size {
 
 // Index order is by key, and then by address.
 pub inline fn is_before(a: [u8], a_at: Size, b: [u8], b_at: Size) -> Bool {
+  claim result
+    == (key_at(a, a_at).less(key_at(b, b_at))
+      or (key_at(a, a_at) == key_at(b, b_at) and address_at(a, a_at) < address_at(b, b_at)))
+
   match keys.compare(key_at(a, a_at), key_at(b, b_at)) {
     :less => true
     :equal => address_at(a, a_at) < address_at(b, b_at)

@@ -34,6 +34,13 @@ pub fn biased(number: Int) -> u64 {
   u64(i128(number) - i128(Int.min_value()))
 }
 
+// Integers' cells compare as the integers do.
+pub proof fn cells_keep_order(a: Int, b: Int) {
+  claim biased(a).be_bytes().less(biased(b).be_bytes()) == (a < b)
+
+  big_endian_order(biased(a).be_bytes(), biased(b).be_bytes())
+}
+
 pub fn unbiased(stored: u64) -> Int {
   claim result == stored - (1 << 63)
 
@@ -100,9 +107,18 @@ pub inline fn Finder.cell_in(self, row: [u8]) -> [u8]? {
 // The cells from `from` to `to`, with both included. An end that's none is open.
 pub data Range { from: List<u8>? = none, to: List<u8>? = none }
 
+pub spec fn Range.includes(self, cell: [u8]) -> Bool {
+  not (@from is some(from) and cell.less(from)) and not (@to is some(to) and to.less(cell))
+}
+
 pub fn Range.starts_after(self, cell: [u8]) -> Bool {
   @from is some(from) and keys.is_less(cell, from)
 }
 
 pub fn Range.ends_before(self, cell: [u8]) -> Bool { @to is some(to) and keys.is_less(to, cell) }
-pub fn Range.has(self, cell: [u8]) -> Bool { not @starts_after(cell) and not @ends_before(cell) }
+
+pub fn Range.has(self, cell: [u8]) -> Bool {
+  claim result == @includes(cell)
+
+  not @starts_after(cell) and not @ends_before(cell)
+}

@@ -88,6 +88,15 @@ pub fn damaged_page(file: io.File, page: Size) -> Damaged {
 // Fills a buffer from a file, and returns false if the file ends first. Unlike `File.read_at`, it
 // never hands the read to another thread.
 pub fn read_into(file: io.File, at: Size, edit buffer: [u8]) -> Bool {
+  // It only asks for the buffer's bytes, and never again for one that it's been given.
+  claim before Disk.read_at(_, from, into) {
+    at <= from
+      and from + into.size == at + (old buffer).size
+      and every Disk.read_at(_, earlier, _) returned answer {
+        answer is :ok(count) and earlier + count <= from
+      }
+  }
+
   var done: Size = 0
   while done < buffer.size {
     match Disk.read_at(file.handle, at + done, edit buffer[done..]) {

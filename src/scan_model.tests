@@ -1,13 +1,21 @@
 // Compares the scans' whole output with a plain model's, on tables that have grown by several
-// inserts, and with keys that their first eight bytes don't tell apart.
+// inserts, and with keys that their first eight bytes don't tell apart. Each scan's reads of the
+// disk are watched too.
+import clock { FakeRandom }
 import random { Rng }
-import system { FakeDisk, FakeStdout }
+import system { FakeDisk, FakeStdout, OpenFile }
 import ./holding { Space }
-import ./scans { Method, Query }
+import ./pages
+import ./scans { Method, Query, Work }
 import ./schema { Column, Range }
 import ./storage { Layout, Table }
 
 with Fs, Disk, FileInfo, FileControl = FakeDisk.new(), Stdout = FakeStdout.new()
+
+// Generated numbers would often give the rows and a tree the same stamp, and fool the watcher.
+with Random = FakeRandom.new()
+
+const page_size = 160
 
 const columns: List<Column> = [
   Column { name: "id", kind: :int },
@@ -38,7 +46,7 @@ fn number_of(edit rng: Rng) -> Int {
 
 // Makes the table by inserts of these sizes, and returns its rows.
 fn grow_table(sizes: [Int], names: [Names], edit rng: Rng) -> List<Row> {
-  storage.create("table", Layout { columns, indexed: [1, 2], page_size: 160 })
+  storage.create("table", Layout { columns, indexed: [1, 2], page_size })
   space = Space { memory: [0, 1 << 20][rng.below(2)], spill_folder: "table", piece_bytes: 320 }
   var rows = List<Row>()
   for size in sizes {
@@ -87,9 +95,54 @@ fn any_end(names: [Names], edit rng: Rng) -> Row? {
   Row { id: 0, name: name_of(names[rng.below(names.size)], edit rng), number: number_of(edit rng) }
 }
 
+port PagesRead {
+  note(page: Int)
+}
+
+// Notes each page of rows that the disk is asked for, which it can tell by the table's stamp.
+type PageWatcher { stamp: pages.Stamp }
+
+PageWatcher is Disk {
+  forward open, open_like, open_to_change, open_above, save_target, draft, draft_in_turn, draft_like
+  forward create_to_replace, publish, copy_range, read_at_yielding, write_at, sync, sync_yielding
+  forward resize, reserve, truncate_and_reopen, size, stat_file, lock, is_locked, sync_parent
+  forward unlink, keep_open, free_space, close, real_path
+
+  fn read_at(self, file: OpenFile, at: Int, edit into: [u8]) -> Disk.read_at {
+    answer = Disk.read_at(file, at, edit into)
+    for offset, block in into.chunks(page_size) {
+      page = at / page_size + offset
+      if pages.unseal(page, block, @stamp) is not none { PagesRead.note(page) }
+    }
+
+    answer
+  }
+}
+
+fn check_reads(method: Method, source: Table, work: Work, pages_read: [Int]) {
+  if method is :index { return }
+  expect Set.of(pages_read).size == pages_read.size
+
+  // The page that's still filling is counted too, but isn't in the file.
+  unfilled_pages = source.page_count() - source.catalog.full_pages
+  expect pages_read.size <= work.table_reads.pages <= pages_read.size + unfilled_pages
+  if method is :smooth {
+    expect pages_read.all(
+      page => work.strides.any(stride => stride.run.first <= page < stride.run.end)
+    )
+  }
+}
+
 fn printed(method: Method, source: Table, query: Query, space: Space) -> List<Text> {
-  start = Stdout.out.size
-  work = scans.run(method, source, query, space, :csv)
+  (start, reads_before) = (Stdout.out.size, PagesRead.note.calls.size)
+  watcher = PageWatcher { stamp: source.catalog.rows_stamp }
+  work = with Disk = watcher { scans.run(method, source, query, space, :csv) }
+  check_reads(
+    method,
+    source,
+    work,
+    PagesRead.note.calls[reads_before..].map(call => call.args.page),
+  )
   lines = Stdout.out[start..].lines().map(line => line.utf8_lossy())
   expect work.rows == lines.size
   lines

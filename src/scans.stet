@@ -47,6 +47,15 @@ pub fn Scan.is_over(self) -> Bool { @room() == 0 }
 
 // Reads the pages in `first..end`, and prints or holds each match. Returns what they had.
 pub fn Scan.read_pages(edit self, first: Size, end: Size) -> Found {
+  // It only reads these pages, and none of them twice.
+  claim before Sieve.read(_, _, stretch, _, _) {
+    first <= stretch.first
+      and stretch.end <= end
+      and every Sieve.read(_, _, earlier, _, _) returned _ { earlier.end <= stretch.first }
+  }
+
+  claim never uses files except [Sieve.read, Holding.make_room]
+
   page_size = @source.page_size()
   stretch_bytes = if @room() is not none {
     sieve.limited_piece_bytes
@@ -108,6 +117,8 @@ fn lines_of(bytes: [u8], order: [Item], output: Output, columns: [Column]) -> (L
 
 // Reads the whole table from its start. Sorted output has to wait until it has all been read.
 fn Scan.read_table(edit self) {
+  claim Scan.read_pages.calls.size <= 1
+
   _ = @read_pages(0, @source.page_count())
   _ = @release(none)
 }

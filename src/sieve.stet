@@ -34,6 +34,10 @@ pub data Found {
 
 // Reads one piece, and stops once it has `room` lines.
 fn Sieve.sift(self, source: Table, piece: Run, space: Space, room: Size?) -> (Found, Lines) {
+  claim before Table.read_pages(_, first, end, _, _) { first == piece.first and end == piece.end }
+  claim Table.read_pages.calls.size <= 1
+  claim never uses files except [Table.read_pages]
+
   piece_size = (piece.end - piece.first) * source.page_size()
 
   // The page that's still filling isn't in the file, so it only counts once the scan gets to it.
@@ -87,8 +91,25 @@ pub fn Found.add(edit self, take later: Found) {
   @has_second_match = @has_second_match or later.has_second_match
 }
 
+// Each piece's pages come after those of the pieces before it.
+pub spec fn are_apart(pieces: [Run]) -> Bool {
+  every j in 0..pieces.size {
+    every i in 0..j { pieces[i].end <= pieces[j].first }
+  }
+}
+
 // Cuts the pages into stretches of about `bytes` each.
 pub fn pieces_of(whole: Run, bytes: Size, page_size: Size) -> List<Run> {
+  require whole.first <= whole.end, bytes > 0, page_size > 0
+  claim every piece in result { whole.first <= piece.first < piece.end <= whole.end }
+  claim are_apart(result)
+
+  // No page is left out.
+  claim result.is_empty() == (whole.first == whole.end)
+  claim result.is_empty()
+    or (result[0].first == whole.first and result[result.size - 1].end == whole.end)
+  claim every i in 1..result.size { result[i - 1].end == result[i].first }
+
   length = bytes.ceil_div(page_size)
   List.filled_by((whole.end - whole.first).ceil_div(length), at => {
     first = whole.first + at * length
@@ -96,26 +117,41 @@ pub fn pieces_of(whole: Run, bytes: Size, page_size: Size) -> List<Run> {
   })
 }
 
-// Reads the pages in order, and prints the matches that needn't be held, up to `room` of them.
-pub fn Sieve.read(self, source: Table, stretch: Run, space: Space, room: Size?) -> Found {
-  // Larger pieces make fewer segments to merge.
-  usual_bytes = if @query.is_sorted { 2 * space.piece_bytes } else { space.piece_bytes }
-  piece_bytes = if room is none { usual_bytes } else { limited_piece_bytes }
-  pieces = pieces_of(stretch, piece_bytes, source.page_size())
-
-  // Handing out less than this would take longer than it saves.
-  if room is none and (pieces.size - 1) * piece_bytes >= 2 * space.piece_bytes {
-    return cores.fold(
-      pieces,
-      :in_order,
-      Found {},
-      piece => @sift(source, piece, space, none),
-      (edit all, take part) => {
-        part.1.print()
-        all.add(take part.0)
-      },
-    )
+fn Sieve.read_on_cores(self, source: Table, pieces: [Run], space: Space) -> Found {
+  // Each piece is read just once: the fold visits it once, and that visit reads no other.
+  claim before Sieve.sift(_, _, piece, _, _) { pieces.has(piece) }
+  claim if succeeds { Sieve.sift.calls.size == pieces.size }
+  claim if succeeds {
+    every piece in pieces { Sieve.sift(piece: piece) called }
   }
+
+  claim never uses files except [Sieve.sift]
+
+  cores.fold(
+    pieces,
+    :in_order,
+    Found {},
+    piece => {
+      claim before Sieve.sift(_, _, sifted, _, _) { sifted == piece }
+      claim Sieve.sift.calls.size <= 1
+
+      @sift(source, piece, space, none)
+    },
+    (edit all, take part) => {
+      part.1.print()
+      all.add(take part.0)
+    },
+  )
+}
+
+fn Sieve.read_in_turn(self, source: Table, pieces: [Run], space: Space, room: Size?) -> Found {
+  proved require are_apart(pieces)
+  claim before Sieve.sift(_, _, piece, _, _) {
+    pieces.has(piece)
+      and every Sieve.sift(_, _, earlier, _, _) returned _ { earlier.end <= piece.first }
+  }
+
+  claim never uses files except [Sieve.sift]
 
   var all = Found {}
   for piece in pieces {
@@ -126,4 +162,28 @@ pub fn Sieve.read(self, source: Table, stretch: Run, space: Space, room: Size?) 
   }
 
   all
+}
+
+// Reads the pages in order, and prints the matches that needn't be held, up to `room` of them.
+pub fn Sieve.read(self, source: Table, stretch: Run, space: Space, room: Size?) -> Found {
+  // It only reads these pages, and none of them twice.
+  claim before Sieve.sift(_, _, piece, _, _) {
+    stretch.first <= piece.first and piece.end <= stretch.end
+  }
+
+  claim before Sieve.read_on_cores(_, _, pieces, _) { are_apart(pieces) }
+  claim Sieve.read_on_cores.calls.size + Sieve.read_in_turn.calls.size <= 1
+  claim never uses files except [Sieve.read_on_cores, Sieve.read_in_turn]
+
+  // Larger pieces make fewer segments to merge.
+  usual_bytes = if @query.is_sorted { 2 * space.piece_bytes } else { space.piece_bytes }
+  piece_bytes = if room is none { usual_bytes } else { limited_piece_bytes }
+  pieces = pieces_of(stretch, piece_bytes, source.page_size())
+
+  // Handing out less than this would take longer than it saves.
+  if room is none and (pieces.size - 1) * piece_bytes >= 2 * space.piece_bytes {
+    @read_on_cores(source, pieces, space)
+  } else {
+    @read_in_turn(source, pieces, space, room)
+  }
 }

@@ -5,6 +5,7 @@
 // run set the length of the next.
 import ./btree { Walk }
 import ./entries { Entry, Place, Tally }
+import ./holding
 import ./pace { Pace, Sighting }
 import ./page_map { PageMap, Run }
 import ./pages { Meter }
@@ -70,12 +71,16 @@ fn next_unread(edit scan: Scan, edit walk: Walk, map: PageMap) -> Entry? {
 }
 
 pub fn follow_index(edit scan: Scan) {
-  // No table page is read twice. A read that fails ends the scan.
+  // No table page is read twice. A read that fails ends the scan. Each function from
+  // `Scan.read_pages` down to the disk claims the same of the pages that it's given.
   claim before Scan.read_pages(_, first, end) {
     every Scan.read_pages(_, earlier_first, earlier_end) returned _ {
       earlier_end <= first or end <= earlier_first
     }
   }
+
+  // Anything else that it reads is a node of the index, or a spill.
+  claim never uses files except [Scan.read_pages, pages.read_block, holding.Holding.release]
 
   query = copy scan.sieve.query
   var walk = scan.source.walk(query.column, query.range, edit scan.work.index_reads)

@@ -214,10 +214,30 @@ pub fn Table.read_pages<E>(
 ) {
   require first <= end <= @page_count(), read_size > 0
 
+  // It only reads these pages, and none of them twice.
+  claim before pages.read_into(_, at, blocks) {
+    first * @page_size() <= at
+      and at + blocks.size <= end * @page_size()
+      and every pages.read_into(_, earlier_at, earlier) returned _ {
+        earlier_at + earlier.size <= at
+      }
+  }
+
+  claim never uses files except [pages.read_into, visit]
+
   (page_size, full_end) = (@page_size(), max(min(end, @catalog.full_pages), first))
   per_read = min(read_size.ceil_div(page_size), full_end - first)
   var blocks = List.filled(per_read * page_size, u8(0)), next = blocks.size
   for page in first..end {
+    invariant blocks.size % page_size == 0 and next % page_size == 0
+    invariant page >= full_end
+      or (next <= blocks.size
+        and blocks.size > 0
+        and page * page_size + blocks.size - next <= full_end * page_size)
+    invariant page >= full_end or every pages.read_into(_, at, earlier) returned _ {
+      at + earlier.size <= page * page_size + blocks.size - next
+    }
+
     if page < full_end and next == blocks.size {
       blocks.truncate((full_end - page) * page_size)
       @read_blocks(@rows_file, page, edit blocks)

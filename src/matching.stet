@@ -65,6 +65,8 @@ pub inline fn Located.row_in(self, contents: [u8]) -> [u8] {
   contents[Int(@start)..Int(@end)]
 }
 
+pub inline fn Located.place_on(self, page: Size) -> Place { Place { page, slot: Int(@slot) } }
+
 // Where the row in this slot is. Each row follows the one before it, after its own length.
 pub spec fn span_of(contents: [u8], slot: Int) -> buffers.Span? {
   decreases slot
@@ -161,8 +163,7 @@ pub fn Matcher.list_matches(self, page: Size, contents: [u8], edit matches: List
 
   @list_candidates(page, contents, edit matches)
   matches.retain(row => {
-    @finder.cell_in(row.row_in(contents)) is some(key)
-      and @confirms(key, Place { page, slot: Int(row.slot) })
+    @finder.cell_in(row.row_in(contents)) is some(key) and @confirms(key, row.place_on(page))
   })
 }
 

@@ -55,6 +55,7 @@ pub fn Scan.read_pages(edit self, first: Size, end: Size) -> Found {
   }
 
   claim never uses files except [Sieve.read, Holding.make_room]
+  claim if succeeds and (old @sieve).query.limit is none { sieve.are_searched(Run { first, end }) }
 
   page_size = @source.page_size()
   stretch_bytes = if @room() is not none {
@@ -66,7 +67,13 @@ pub fn Scan.read_pages(edit self, first: Size, end: Size) -> Found {
   }
 
   var all = Found {}
-  for stretch in sieve.pieces_of(Run { first, end }, stretch_bytes, page_size) {
+  stretches = sieve.pieces_of(Run { first, end }, stretch_bytes, page_size)
+  for done, stretch in stretches {
+    invariant @sieve.query.limit == (old @sieve).query.limit
+    invariant if @sieve.query.limit is none {
+      every earlier in stretches[..done] { sieve.are_searched(earlier) }
+    }
+
     @held_rows.make_room()
     var found = @sieve.read(@source, stretch, @space, @room())
     @head.transfer(stretch.first, found.pages, edit @work.table_reads)

@@ -2,13 +2,14 @@
 // share.
 import cores
 import ./buffers { Buffer }
-import ./entries { Entry, Place }
+import ./entries { Entry }
 import ./holding { Batch, Space }
 import ./matching { Located, Matcher }
 import ./output { Lines, Output }
 import ./page_map { Run }
 import ./records
 import ./scans { Query }
+import ./schema { Finder }
 import ./storage { Table }
 
 // A scan with a limit reads this much at a time, on one core, so that it can stop.
@@ -27,9 +28,64 @@ pub data Found {
   pages: Size = 0,  // how many were read
   printed: Size = 0,
   held: List<Batch> = [],
-  matching_pages: List<Size> = [],  // These three are only for a stretch that an entry led to.
+  match_counts: List<Size> = [],  // for each page in turn, if an entry led to them
   has_entry: Bool = false,
-  has_second_match: Bool = false,  // on the entry's page
+}
+
+// Where one piece's matches go. They're printed, or else held until their turn.
+type Takings { lines: Lines, early: Buffer, has_entry: Bool = false }
+
+spec fn taken_count() -> Int { Lines.add.calls.size + records.add.calls.size }
+
+// Takes a page's matches, until there are `room` lines.
+inline fn Sieve.take_matches(
+  self,
+  source: Table,
+  matcher: Matcher,
+  page: Size,
+  contents: [u8],
+  matches: [Located],
+  room: Size?,
+  edit takings: Takings,
+) {
+  // Each match in turn is either printed or held.
+  claim before Lines.add(_, _, _, row) {
+    matches.get(taken_count()) is some(next)
+      and row == next.row_in(contents)
+      and (not @query.is_sorted or @pointed_to?.place == next.place_on(page))
+  }
+
+  claim before records.add(_, key, address, row) {
+    matches.get(taken_count()) is some(next)
+      and row == next.row_in(contents)
+      and key == matcher.key_in(row)
+      and address == next.place_on(page).address(source.page_size())
+  }
+
+  claim if succeeds { taken_count() == matches.size or takings.lines.count == room }
+
+  for at, located in matches {
+    invariant taken_count() == at
+
+    (row, place) = (located.row_in(contents), located.place_on(page))
+    if @pointed_to is some(entry) and entry.place == place {
+      if matcher.key_in(row) != entry.key { fail scans.stray(place) }
+      takings.has_entry = true
+    } else if @query.is_sorted {
+      records.add(edit takings.early, matcher.key_in(row), place.address(source.page_size()), row)
+      continue
+    }
+
+    takings.lines.add(@output, source.columns(), row)
+    if takings.lines.count == room { break }
+  }
+}
+
+// None of these pages has been passed over.
+pub spec fn are_searched(run: Run) -> Bool {
+  every page in run.first..run.end {
+    any Matcher.list_matches(_, searched, _, _) returned _ { searched == page }
+  }
 }
 
 // Reads one piece, and stops once it has `room` lines.
@@ -38,42 +94,57 @@ fn Sieve.sift(self, source: Table, piece: Run, space: Space, room: Size?) -> (Fo
   claim Table.read_pages.calls.size <= 1
   claim never uses files except [Table.read_pages]
 
+  // It searches each page in turn for what the query asks, and takes just those matches.
+  claim before Matcher.list_matches(matcher, page, _, _) {
+    page == piece.first + Matcher.list_matches.calls.size
+      and matcher.range == @query.range
+      and matcher.last_wanted == @last_wanted
+      and matcher.finder == Finder(source.columns(), @query.column)
+  }
+
+  claim before Sieve.take_matches(_, _, _, page, contents, matches, _, _) {
+    Sieve.take_matches.calls.size + 1 == Matcher.list_matches.calls.size
+      and page == piece.first + Sieve.take_matches.calls.size
+      and any Matcher.list_matches(_, searched, searched_contents, listed) returned _ {
+        searched == page and searched_contents == contents and listed == matches
+      }
+  }
+
+  claim if succeeds {
+    Sieve.take_matches.calls.size == Matcher.list_matches.calls.size
+  }
+
+  claim if succeeds and room is none { are_searched(piece) }
+
   piece_size = (piece.end - piece.first) * source.page_size()
 
   // The page that's still filling isn't in the file, so it only counts once the scan gets to it.
   var found = Found { pages: min(piece.end, source.catalog.full_pages) - piece.first }
   var matches = List<Located>()
-  var lines = Lines { text: Buffer(piece_size) }, early = Buffer(piece_size + piece_size / 2)
+  var takings = Takings {
+    lines: Lines { text: Buffer(piece_size) },
+    early: Buffer(piece_size + piece_size / 2),
+  }
+
   matcher = Matcher(source.columns(), @query.column, @query.range, @last_wanted)
 
   // A piece that may be left early is read whole, so that the pages that count are those read.
   read_size = if room is none { storage.usual_read_size } else { piece_size }
   source.read_pages(piece.first, piece.end, read_size, (page, contents) => {
+    // The page's count is that of the matches that were listed.
+    claim if succeeds and @pointed_to is not none {
+      found.match_counts == old found.match_counts + [matches.size]
+    }
+
     matcher.list_matches(page, contents, edit matches)
+    @take_matches(source, matcher, page, contents, matches, room, edit takings)
     found.pages = max(found.pages, page + 1 - piece.first)
-    for located in matches {
-      (row, place) = (located.row_in(contents), Place { page, slot: Int(located.slot) })
-      if @pointed_to is some(entry) and entry.place == place {
-        if matcher.key_in(row) != entry.key { fail scans.stray(place) }
-        found.has_entry = true
-      } else if @query.is_sorted {
-        records.add(edit early, matcher.key_in(row), place.address(source.page_size()), row)
-        continue
-      }
-
-      lines.add(@output, source.columns(), row)
-      if lines.count == room { break }
-    }
-
-    if @pointed_to is some(entry) and matches.size > 0 {
-      found.matching_pages.push(page)
-      if page == entry.place.page and matches.size > 1 { found.has_second_match = true }
-    }
-
-    lines.count != room
+    if @pointed_to is not none { found.match_counts.push(matches.size) }
+    takings.lines.count != room
   })
 
-  found.printed = lines.count
+  Takings { lines, early, has_entry } = take takings
+  (found.printed, found.has_entry) = (lines.count, has_entry)
   if early.size > 0 {
     found.held.push(space.batch_of(early.into_list(), source.page_size()))
   }
@@ -83,12 +154,15 @@ fn Sieve.sift(self, source: Table, piece: Run, space: Space, room: Size?) -> (Fo
 
 // Adds what some later pages had.
 pub fn Found.add(edit self, take later: Found) {
+  claim @match_counts == old @match_counts + later.match_counts
+  claim @held == old @held + later.held
+  claim @printed == old @printed + later.printed
+
   @pages += later.pages
   @printed += later.printed
   @held.append(take later.held)
-  @matching_pages.extend(later.matching_pages)
+  @match_counts.extend(later.match_counts)
   @has_entry = @has_entry or later.has_entry
-  @has_second_match = @has_second_match or later.has_second_match
 }
 
 // Each piece's pages come after those of the pieces before it.
@@ -105,16 +179,21 @@ pub fn pieces_of(whole: Run, bytes: Size, page_size: Size) -> List<Run> {
   claim are_apart(result)
 
   // No page is left out.
-  claim result.is_empty() == (whole.first == whole.end)
-  claim result.is_empty()
-    or (result[0].first == whole.first and result[result.size - 1].end == whole.end)
-  claim every i in 1..result.size { result[i - 1].end == result[i].first }
+  claim every page in whole.first..whole.end {
+    any piece in result { piece.first <= page < piece.end }
+  }
 
   length = bytes.ceil_div(page_size)
-  List.filled_by((whole.end - whole.first).ceil_div(length), at => {
+  pieces = List.filled_by((whole.end - whole.first).ceil_div(length), at => {
     first = whole.first + at * length
     Run { first, end: min(first + length, whole.end) }
   })
+
+  prove every page in whole.first..whole.end {
+    pieces.get((page - whole.first) / length) is some(piece) and piece.first <= page < piece.end
+  }
+
+  pieces
 }
 
 fn Sieve.read_on_cores(self, source: Table, pieces: [Run], space: Space) -> Found {
@@ -123,6 +202,10 @@ fn Sieve.read_on_cores(self, source: Table, pieces: [Run], space: Space) -> Foun
   claim if succeeds { Sieve.sift.calls.size == pieces.size }
   claim if succeeds {
     every piece in pieces { Sieve.sift(piece: piece) called }
+  }
+
+  claim if succeeds {
+    every piece in pieces { are_searched(piece) }
   }
 
   claim never uses files except [Sieve.sift]
@@ -151,6 +234,10 @@ fn Sieve.read_in_turn(self, source: Table, pieces: [Run], space: Space, room: Si
       and every Sieve.sift(_, _, earlier, _, _) returned _ { earlier.end <= piece.first }
   }
 
+  claim if succeeds and room is none {
+    every piece in pieces { are_searched(piece) }
+  }
+
   claim never uses files except [Sieve.sift]
 
   var all = Found {}
@@ -174,6 +261,7 @@ pub fn Sieve.read(self, source: Table, stretch: Run, space: Space, room: Size?) 
   claim before Sieve.read_on_cores(_, _, pieces, _) { are_apart(pieces) }
   claim Sieve.read_on_cores.calls.size + Sieve.read_in_turn.calls.size <= 1
   claim never uses files except [Sieve.read_on_cores, Sieve.read_in_turn]
+  claim if succeeds and room is none { are_searched(stretch) }
 
   // Larger pieces make fewer segments to merge.
   usual_bytes = if @query.is_sorted { 2 * space.piece_bytes } else { space.piece_bytes }

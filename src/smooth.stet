@@ -40,11 +40,14 @@ fn read_run(edit scan: Scan, edit map: PageMap, entry: Entry, run: Run) -> Sight
   scan.sieve.pointed_to = entry
   found = scan.read_pages(run.first, run.end)
   if not found.has_entry and not scan.is_over() { fail scans.stray(entry.place) }
-  for page in found.matching_pages { _ = map.note_match(page) }
+  for offset, count in found.match_counts {
+    if count > 0 { _ = map.note_match(run.first + offset) }
+  }
+
   Sighting {
     pages: run.end - run.first,
-    matching_pages: found.matching_pages.size,
-    has_company: has_neighbor or found.has_second_match,
+    matching_pages: found.match_counts.count(count => count > 0),
+    has_company: has_neighbor or (found.match_counts.get(entry.place.page - run.first) else 0) > 1,
   }
 }
 

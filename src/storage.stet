@@ -210,7 +210,7 @@ pub fn Table.read_pages<E>(
   first: Size,
   end: Size,
   read_size: Size,
-  visit: fn(Size, [u8]) -> Bool fails E,
+  visit: fn(Int, [u8]) -> Bool fails E,
 ) {
   require first <= end <= @page_count(), read_size > 0
 

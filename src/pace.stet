@@ -21,14 +21,30 @@ pub fn Sighting.is_dense(self) -> Bool {
   claim if @matching_pages == 1 and not @has_company { not result }
   claim if @pages > 1 and @matching_pages == @pages { result }
 
+  // It takes one more page with a match for every eight pages, or part of eight.
+  claim result == (@matching_pages + Int(@has_company) > (@pages + 7) / 8)
+
   (@matching_pages - 1 + Int(@has_company)) * dense_spacing >= @pages
 }
 
-spec data Totals { pages: Int, matching_pages: Int }
+// The run length that follows a run, which depends on nothing else.
+pub spec fn length_after(length: Int, sighting: Sighting) -> Int {
+  if not sighting.is_dense() { return max(length / 2, 1) }
+  min(max(length, 2 * sighting.pages), 256)
+}
+
+// Seeing more matches never slows the scan down.
+pub proof fn more_matches_never_shorten(length: RunLength, fewer: Sighting, more: Sighting) {
+  require fewer.pages == more.pages, fewer.matching_pages <= more.matching_pages
+  require more.has_company or not fewer.has_company
+  claim length_after(length, fewer) <= length_after(length, more)
+}
+
+pub spec data Totals { pages: Int, matching_pages: Int }
 
 pub type Pace {
   pub readonly run_length: RunLength = 1,
-  seen: ProofOnly<Totals> = proof_only(Totals { pages: 0, matching_pages: 0 }),
+  pub readonly seen: ProofOnly<Totals> = proof_only(Totals { pages: 0, matching_pages: 0 }),
 }
   // However the matches lie, at most 24 pages are read for each page that has one. A long run may
   // yet be wasted, as may the shorter ones after it, so those have been paid for too.
@@ -36,6 +52,7 @@ pub type Pace {
 
 pub fn Pace.new() -> Pace {
   claim result.run_length == 1
+  claim result.seen.pages == 0 and result.seen.matching_pages == 0
 
   Pace {}
 }
@@ -44,6 +61,7 @@ pub fn Pace.new() -> Pace {
 pub fn Pace.observe(edit self, sighting: Sighting) {
   require sighting.pages <= @run_length
   spec before = old @run_length
+  claim @run_length == length_after(before, sighting)
   claim if sighting.is_dense() { before <= @run_length <= 2 * before }
   claim if sighting.is_dense() and sighting.pages == before { @run_length == min(2 * before, 256) }
   claim if not sighting.is_dense() { @run_length == max(before / 2, 1) }

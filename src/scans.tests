@@ -52,6 +52,31 @@ fn expected_ids(keys: [Int], from: Int?, to: Int?) -> List<Int> {
     .sorted_by(id => (keys[id], id))
 }
 
+// The model of the pace, as README.md and NOTES.md give it. `ids` are the matches in index order.
+fn expected_strides(ids: [Int], page_count: Size) -> List<Stride> {
+  var is_read = List.filled(page_count, false), length = 1, strides = List<Stride>()
+  for id in ids {
+    page = id / 4
+    if is_read[page] { continue }
+    var first = page, end = page + 1
+    while end - first < length and is_read.get(end) == false { end += 1 }
+    while end - first < length and is_read.get(first - 1) == false { first -= 1 }
+
+    has_company = ids.any(other => {
+      (other / 4 == page and other != id)
+        or (is_read[other / 4] and first - 8 <= other / 4 < end + 8)
+    })
+
+    matching_pages = Set.of(ids.map(other => other / 4)).count(other => first <= other < end)
+    strides.push(Stride { run: Run { first, end }, run_length: length, matching_pages })
+    is_read[first..end].fill(true)
+    is_dense = 8 * (matching_pages - 1 + Int(has_company)) >= end - first
+    length = if is_dense { (2 * (end - first)).clamp(length, 256) } else { max(length / 2, 1) }
+  }
+
+  strides
+}
+
 fn check_every_method(keys: [Int], from: Int?, to: Int?, memory: Size) {
   source = table_of(keys)
   expected = expected_ids(keys, from, to)
@@ -63,6 +88,7 @@ fn check_every_method(keys: [Int], from: Int?, to: Int?, memory: Size) {
   // The pace is told the truth about each run, so its bound on wasted pages holds for the scan.
   matching_pages = Set.of(expected.map(id => id / 4))
   work = scanned(:smooth, source, query_of(from, to), memory).1
+  expect work.strides == expected_strides(expected, source.page_count())
   for stride in work.strides {
     pages_read = stride.run
     expect stride.matching_pages

@@ -36,11 +36,32 @@ fn read_run(edit scan: Scan, edit map: PageMap, entry: Entry, run: Run) -> Sight
   claim before Scan.read_pages(_, first, end) { first == run.first and end == run.end }
   claim Scan.read_pages.calls.size <= 1
 
+  // The pace and the map are told just what the run's pages had.
+  claim if succeeds {
+    any Scan.read_pages returned found {
+      result.pages == run.end - run.first
+        and result.matching_pages == found.match_counts.count(count => count > 0)
+        and result.has_company
+          == ((old map).has_match_near(run, 8)
+            or (found.match_counts.get(entry.place.page - run.first) else 0) > 1)
+        and every page: Int {
+          map.had_match(page)
+            == ((old map).had_match(page) or (found.match_counts.get(page - run.first) else 0) > 0)
+        }
+    }
+  }
+
   has_neighbor = map.has_match_near(run, pace.dense_spacing)
   scan.sieve.pointed_to = entry
   found = scan.read_pages(run.first, run.end)
   if not found.has_entry and not scan.is_over() { fail scans.stray(entry.place) }
   for offset, count in found.match_counts {
+    invariant every page: Int {
+      map.had_match(page)
+        == ((old map).had_match(page)
+          or (found.match_counts[..offset].get(page - run.first) else 0) > 0)
+    }
+
     if count > 0 { _ = map.note_match(run.first + offset) }
   }
 
@@ -73,6 +94,10 @@ fn next_unread(edit scan: Scan, edit walk: Walk, map: PageMap) -> Entry? {
   next
 }
 
+spec fn pages_in(strides: [Stride]) -> Int {
+  strides.sum(stride => stride.run.end - stride.run.first)
+}
+
 pub fn follow_index(edit scan: Scan) {
   // No table page is read twice. A read that fails ends the scan. Each function from
   // `Scan.read_pages` down to the disk claims the same of the pages that it's given.
@@ -85,6 +110,40 @@ pub fn follow_index(edit scan: Scan) {
   // Anything else that it reads is a node of the index, or a spill.
   claim never uses files except [Scan.read_pages, pages.read_block, holding.Holding.release]
 
+  // The first run is one page. Each later length follows from the last one and its matches.
+  claim before PageMap.take_run(_, _, length) {
+    if PageMap.take_run called {
+      last PageMap.take_run(_, _, earlier) returned _
+        and last read_run returned sighting
+        and length == pace.length_after(earlier, sighting)
+    } else {
+      length == 1
+    }
+  }
+
+  // It reads just the run that the map chose for that length, around the index's entry.
+  claim before Scan.read_pages(_, first, end) {
+    last PageMap.take_run(_, page, _) returned run
+      and last next_unread returned some(entry)
+      and page == entry.place.page
+      and first == run.first
+      and end == run.end
+  }
+
+  // It only ends at the limit, at the end of the index's range, or once every page has been read.
+  claim if succeeds {
+    scan.is_over()
+      or last next_unread returned none
+      or every page in 0..(old scan.source).page_count() {
+        any Scan.read_pages(_, first, end) returned _ { first <= page < end }
+      }
+  }
+
+  // The runs that it reports add up to at most 24 pages for each page with a match.
+  claim if (old scan.work).strides.is_empty() {
+    pages_in(scan.work.strides) <= 24 * scan.work.strides.sum(stride => stride.matching_pages)
+  }
+
   query = copy scan.sieve.query
   var walk = scan.source.walk(query.column, query.range, edit scan.work.index_reads)
   var map = PageMap(scan.source.page_count()), speed = Pace.new()
@@ -94,6 +153,22 @@ pub fn follow_index(edit scan: Scan) {
   while not scan.is_over() and not map.is_all_read() {
     invariant every Scan.read_pages(_, first, end) returned _ {
       first < end and every other in first..end { map.was_read(other) }
+    }
+
+    invariant speed.run_length == 1 or PageMap.take_run called
+    invariant not PageMap.take_run called
+      or (last PageMap.take_run(_, _, earlier) returned _
+        and last read_run returned sighting
+        and speed.run_length == pace.length_after(earlier, sighting))
+    invariant map.page_count == (old scan.source).page_count()
+    invariant every page in 0..map.page_count {
+      not map.was_read(page)
+        or any Scan.read_pages(_, first, end) returned _ { first <= page < end }
+    }
+
+    invariant if (old scan.work).strides.is_empty() {
+      speed.seen.pages == pages_in(scan.work.strides)
+        and speed.seen.matching_pages == scan.work.strides.sum(stride => stride.matching_pages)
     }
 
     entry = next_unread(edit scan, edit walk, map) else break

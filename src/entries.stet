@@ -55,30 +55,6 @@ pub inline fn size_of(key: [u8], place: Place) -> Size {
   varint_size(key.size) + key.size + varint_size(place.page) + varint_size(place.slot)
 }
 
-// Stands for a set of entries, so that two sets can be compared without keeping either.
-pub data Tally { count: Size = 0, checksum: u64 = 0 }
-
-inline fn mixed(a: u64, b: u64) -> u64 {
-  product = (a ^ b) *% 0x9e37_79b9_7f4a_7c15
-  product ^ (product >> 32)
-}
-
-pub inline fn Tally.add(edit self, key: [u8], address: u64) {
-  var hash = mixed(address, u64(key.size) <<% 40), at: Size = 0
-  while at + 8 < key.size {
-    hash = mixed(hash, key.load_le64(at))
-    at += 8
-  }
-
-  @count += 1
-  @checksum = @checksum +% mixed(hash, keys.word_of(key.last_items(8)))
-}
-
-pub fn Tally.join(edit self, other: Tally) {
-  @count += other.count
-  @checksum = @checksum +% other.checksum
-}
-
 // An entry whose key is left where it is in a node.
 pub data Stored { key_start: Size, key_end: Size, place: Place }
 

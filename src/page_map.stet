@@ -24,6 +24,17 @@ pub fn PageMap.new(page_count: Size) -> PageMap {
 }
 
 pub fn PageMap.was_read(self, page: Int) -> Bool { @read_pages.has(page) }
+
+pub spec fn PageMap.has_read(self, first: Int, end: Int) -> Bool {
+  has_all(@read_pages, first, end)
+}
+
+spec fn has_all(set: BitSet, first: Int, end: Int) -> Bool {
+  opaque
+
+  every page in first..end { set.has(page) }
+}
+
 pub spec fn PageMap.had_match(self, page: Int) -> Bool { @matching_pages.has(page) }
 
 pub fn PageMap.is_all_read(self) -> Bool {
@@ -46,6 +57,15 @@ pub fn PageMap.take_run(edit self, page: Size, length: Size) -> Run {
   claim every other in result.first..result.end { not (old self).was_read(other) }
   claim every other: Int {
     @was_read(other) == ((old self).was_read(other) or result.first <= other < result.end)
+  }
+
+  claim @has_read(result.first, result.end)
+  claim every first: Size {
+    every end: Size {
+      if first < end and (old self).has_read(first, end) {
+        @has_read(first, end) and (end <= result.first or result.end <= first)
+      }
+    }
   }
 
   var first = page, end: Size = page + 1

@@ -1,12 +1,13 @@
 // The ways to find the rows whose cell in one column is in a range.
 import ./buffers { Buffer }
-import ./entries { Entry, Place, Tally }
+import ./entries { Entry, Place }
 import ./holding { Holding, Space }
 import ./index_scan
 import ./output { Lines, Output }
 import ./page_map { Run }
 import ./pages { Damaged, Head, Meter }
 import ./records { Item }
+import ./roster { Roster }
 import ./schema { Column, Range }
 import ./sieve { Found, Sieve }
 import ./smooth { Stride }
@@ -86,40 +87,78 @@ pub fn Scan.read_pages(edit self, first: Size, end: Size) -> Found {
   all
 }
 
-// Prints the held rows that come before an entry, or all of them. Returns which those were.
-pub fn Scan.release(edit self, until: Entry?) -> Tally {
-  if @is_over() { return Tally {} }
+// Prints the held rows that come before an entry, or all of them. They have to be those in `due`,
+// which the index has reached.
+pub fn Scan.release_due(edit self, until: Entry?, due: Roster) {
+  claim if succeeds { Roster.finish returned _ }
+
+  (output, columns, page_size) = (@sieve.output, @source.columns(), @source.page_size())
   bound = until.map(entry => {
     var record = Buffer()
-    records.add(edit record, entry.key, entry.place.address(@source.page_size()), [])
+    records.add(edit record, entry.key, entry.place.address(page_size), [])
     record.into_list()
   })
 
-  (output, columns) = (@sieve.output, @source.columns())
-  released = @held_rows.release(
-    bound,
-    @room(),
-    Tally {},
-    (bytes, order) => lines_of(bytes, order, output, columns),
-    (edit all, take slice) => {
-      slice.0.print()
-      all.join(slice.1)
-    },
-  )
+  {
+    done = @held_rows.release(
+      bound,
+      @room(),
+      Size(0),
+      (bytes, order) => (lines_of(bytes, order, output, columns), roster_of(bytes, order)),
+      (edit so_far, take slice) => {
+        // No row is printed until it's been compared with its entry.
+        claim before Lines.print(lines) {
+          lines == slice.0
+            and any Roster.tick_off(roster, _, found) returned _ {
+              roster == due and found == slice.1
+            }
+        }
 
-  @work.rows += released.count
-  released
-}
+        due.tick_off(edit so_far, slice.1)
+        slice.0.print()
+      },
+    )
 
-fn lines_of(bytes: [u8], order: [Item], output: Output, columns: [Column]) -> (Lines, Tally) {
-  var lines = Lines { text: Buffer(bytes.size) }, tally = Tally {}
-  for item in order {
-    at = item.start()
-    lines.add(output, columns, records.row_at(bytes, at))
-    tally.add(records.key_at(bytes, at), records.address_at(bytes, at))
+    due.finish(done)
+  } catch roster.Mismatch(mismatch) {
+    fail stray(Place.at(mismatch.address, page_size))
   }
 
-  (lines, tally)
+  @work.rows += due.count
+}
+
+// Prints the rows that are still held. Once every page has been read, the index isn't asked.
+pub fn Scan.release_rest(edit self) {
+  if @is_over() { return }
+  (output, columns) = (@sieve.output, @source.columns())
+  @work.rows += @held_rows.release(
+    none,
+    @room(),
+    0,
+    (bytes, order) => lines_of(bytes, order, output, columns),
+    (edit count, take lines) => {
+      lines.print()
+      count += lines.count
+    },
+  )
+}
+
+fn lines_of(bytes: [u8], order: [Item], output: Output, columns: [Column]) -> Lines {
+  var lines = Lines { text: Buffer(bytes.size) }
+  for item in order {
+    lines.add(output, columns, records.row_at(bytes, item.start()))
+  }
+
+  lines
+}
+
+fn roster_of(bytes: [u8], order: [Item]) -> Roster {
+  var found = Roster()
+  for item in order {
+    found.add(records.key_at(bytes, item.start()), records.address_at(bytes, item.start()))
+  }
+
+  found
 }
 
 // Reads the whole table from its start. Sorted output has to wait until it has all been read.
@@ -127,7 +166,7 @@ fn Scan.read_table(edit self) {
   claim Scan.read_pages.calls.size <= 1
 
   _ = @read_pages(0, @source.page_count())
-  _ = @release(none)
+  @release_rest()
 }
 
 // Passes each matching row to the output, up to the query's limit.

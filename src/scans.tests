@@ -257,3 +257,27 @@ test "a row that isn't what the index says is a failure, even if it was held" {
     what: "the index of page 0",
   }
 }
+
+test "a held row that the index doesn't bear out isn't printed" {
+  // The first page has three matches, and the last has one, which comes after those.
+  keys = List.filled_by(40, id => if id < 3 or id == 36 { 10 * id } else { 1000 })
+  var other_keys = copy keys
+  (id, key) = each((1, 11), (2, 19), (1, 25), (3, 15), (3, 20))
+  other_keys[id] = key
+  source = mismatched_table(keys, other_keys)
+  query = query_of(0, 999, is_sorted: true)
+  expect scanned(:smooth, source, query, each(0, 1 << 20)) fails pages.Damaged { .. }
+  expect "00000,0\n00001,10\n00002,20\n".starts_with(Stdout.out)
+}
+
+test "nor is one that's left over when the index ends, or when every page has been read" {
+  // Only two rows are in the index's range, but a third on the first page matches.
+  last = each(4, 36)
+  keys = List.filled_by(last + 4, id => if id == 0 or id == last { 10 * id } else { 1000 })
+  var other_keys = copy keys
+  other_keys[1] = 5
+  source = mismatched_table(keys, other_keys)
+  query = query_of(0, 999, is_sorted: true)
+  expect scanned(:smooth, source, query, each(0, 1 << 20)) fails pages.Damaged { .. }
+  expect Stdout.out == "00000,0\n{last.zero_pad(5)},{10 * last}\n".bytes
+}

@@ -4,13 +4,17 @@
 // pages there and takes every match from them, so it never has to come back. The matches in each
 // run set the length of the next.
 import ./btree { Walk }
-import ./entries { Entry, Place, Tally }
+import ./entries { Entry }
 import ./holding
 import ./pace { Pace, Sighting }
 import ./page_map { PageMap, Run }
 import ./pages { Meter }
+import ./roster { Roster }
 import ./scans { Query, Scan }
 import ./storage { Table }
+
+// A roster is about this many pieces long, which gives the cores enough rows to share.
+const pieces_in_roster = 4
 
 // One run of a scan: where it was, how long it was allowed to be, and what it found.
 pub data Stride { run: Run, run_length: Size, matching_pages: Size = 0 }
@@ -33,6 +37,10 @@ fn last_wanted_entry(source: Table, query: Query, edit meter: Meter) -> Entry? {
 // turn, so the other matches are held.
 fn read_run(edit scan: Scan, edit map: PageMap, entry: Entry, run: Run) -> Sighting {
   claim every page: Int { map.was_read(page) == (old map).was_read(page) }
+  claim every first: Size {
+    every end: Size { map.has_read(first, end) == (old map).has_read(first, end) }
+  }
+
   claim before Scan.read_pages(_, first, end) { first == run.first and end == run.end }
   claim Scan.read_pages.calls.size <= 1
 
@@ -72,26 +80,45 @@ fn read_run(edit scan: Scan, edit map: PageMap, entry: Entry, run: Run) -> Sight
   }
 }
 
-// Goes past the entries whose pages have been read, and returns the next one, unless the scan is
-// over first. In a sorted scan, it's now the turn of those entries' rows.
-fn next_unread(edit scan: Scan, edit walk: Walk, map: PageMap) -> Entry? {
+// Goes past the entries whose pages have been read. In a sorted scan it's now the turn of their
+// rows, which are printed a roster at a time, so that the entries take little memory.
+fn pass_read(edit scan: Scan, edit walk: Walk, map: PageMap) {
   (files, page_size) = (scan.source.index_files, scan.source.page_size())
-  (is_sorted, room) = (scan.sieve.query.is_sorted, scan.room())
-  var passed = Tally {}, last_passed = Place { page: 0, slot: 0 }
-  _ = walk.pass_while(files, edit scan.work.index_reads, (key, place) => {
-    if not map.was_read(place.page) { return false }
-    if not is_sorted { return true }
-    passed.add(key, place.address(page_size))
-    last_passed = place
-    passed.count != room
-  })
+  if not scan.sieve.query.is_sorted {
+    _ = walk.pass_while(files, edit scan.work.index_reads, (_, place) => map.was_read(place.page))
+    return
+  }
 
-  next = if passed.count == room { none } else { walk.next(files, edit scan.work.index_reads) }
-  if next is some(entry) and entry.place.page >= map.page_count { fail scans.stray(entry.place) }
+  roster_bytes = pieces_in_roster * scan.space.piece_bytes
+  while not scan.is_over() {
+    room = scan.room()
+    var due = Roster(), next: Entry? = none
+    _ = walk.pass_while(files, edit scan.work.index_reads, (key, place) => {
+      if not map.was_read(place.page) or due.bytes().size >= roster_bytes {
+        next = Entry { key, place }
+        return false
+      }
 
-  // Every earlier entry has had its turn, so these ones' rows are the least of those held.
-  if passed.count > 0 and scan.release(next) != passed { fail scans.stray(last_passed) }
-  next
+      due.add(key, place.address(page_size))
+      due.count != room
+    })
+
+    if next is some(entry) and entry.place.page >= map.page_count { fail scans.stray(entry.place) }
+    is_last = not (next is some(entry) and map.was_read(entry.place.page))
+
+    // Every earlier entry has had its turn, so these ones' rows are the least of those held.
+    if due.count > 0 { scan.release_due(next, due) }
+    if is_last { return }
+  }
+}
+
+// Returns the next entry whose page hasn't been read, unless the scan is over first.
+fn next_unread(edit scan: Scan, edit walk: Walk, map: PageMap) -> Entry? {
+  pass_read(edit scan, edit walk, map)
+  if scan.is_over() { return none }
+  entry = try walk.next(scan.source.index_files, edit scan.work.index_reads)
+  if entry.place.page >= map.page_count { fail scans.stray(entry.place) }
+  entry
 }
 
 spec fn pages_in(strides: [Stride]) -> Int {
@@ -152,7 +179,7 @@ pub fn follow_index(edit scan: Scan) {
   // Once every page has been read, every match has been found, and the index has no more to tell.
   while not scan.is_over() and not map.is_all_read() {
     invariant every Scan.read_pages(_, first, end) returned _ {
-      first < end and every other in first..end { map.was_read(other) }
+      first < end and map.has_read(first, end)
     }
 
     invariant speed.run_length == 1 or PageMap.take_run called
@@ -183,5 +210,9 @@ pub fn follow_index(edit scan: Scan) {
     speed.observe(sighting)
   }
 
-  _ = scan.release(none)
+  if scan.is_over() { return }
+
+  // A row that's still held, though the index has passed it, is one that the index doesn't have.
+  scan.release_due(if map.is_all_read() { scan.sieve.pointed_to } else { none }, Roster())
+  scan.release_rest()
 }

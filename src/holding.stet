@@ -30,8 +30,8 @@ pub fn Space.for_sorting(memory: Size, spill_folder: Path) -> Space {
   }
 }
 
-// Rows on their way to being held.
-pub type Batch = loose(List<u8>) | sorted(List<u8>)
+// Rows on their way to being held. `size` is that of the records in the blocks.
+pub type Batch = loose(List<u8>) | sorted(blocks: List<u8>, size: Size)
 
 fn sorted_blocks(bytes: [u8], page_size: PageSize) -> List<u8> {
   seed = Int(records.address_at(bytes, 0))
@@ -43,7 +43,7 @@ fn sorted_blocks(bytes: [u8], page_size: PageSize) -> List<u8> {
 // Sorts some records on the core that found them, if there are enough for a segment of their own.
 pub fn Space.batch_of(self, take bytes: List<u8>, page_size: PageSize) -> Batch {
   if bytes.size > @piece_bytes / 8 {
-    :sorted(sorted_blocks(bytes, page_size))
+    :sorted(sorted_blocks(bytes, page_size), bytes.size)
   } else {
     :loose(bytes)
   }
@@ -53,6 +53,7 @@ pub type Holding {
   space: Space,
   page_size: PageSize,
   pub readonly traffic: Meter = Meter {},
+  size: Size = 0,  // of the records that have been pushed and not released
   loose: Buffer = Buffer(),
   held: List<Segment> = [],
   files: List<io.File> = [],
@@ -63,8 +64,12 @@ pub fn Holding.new(space: Space, page_size: PageSize) -> Holding { Holding { spa
 
 pub fn Holding.push(edit self, take batch: Batch) {
   match take batch {
-    :sorted(blocks) => @held.push(Segment(blocks))
+    :sorted(blocks, size) => {
+      @size += size
+      @held.push(Segment(blocks))
+    }
     :loose(bytes) => {
+      @size += bytes.size
       @loose.add(bytes)
       if @loose.size >= 2 * @space.piece_bytes { @sort_loose() }
     }
@@ -184,6 +189,8 @@ fn Holding.merge(edit self, generation: Size) {
 // Takes out the rows that come before the record `until`, or all of them, a slice at a time. Any
 // core may `render` a slice from its records in index order, and the results are added in order.
 //
+// The sort and the merge aren't proved, so their work is checked before any of it is added.
+//
 // With `room`, it stops after that many rows, and those that are left can't be relied on.
 pub fn Holding.release<S: Owned, R: Copy + Owned, E: Copy>(
   edit self,
@@ -193,21 +200,59 @@ pub fn Holding.release<S: Owned, R: Copy + Owned, E: Copy>(
   render: concurrent fn([u8], [Item]) -> R fails E,
   add: concurrent fn(edit S, take R) fails E,
 ) -> S {
+  is_last = until is none
   @sort_loose()
-  (sum, rest) = streaming.fold(
+  ((sum, passed), rest) = streaming.fold(
     Release { merge: Merge(@held.take(), @traffic, @page_size, until), room },
     (edit release) => release.next(@files, @space.piece_bytes),
-    total,
+    (total, Stretch {}),
     (take slice) => {
       order = records.in_order(slice.bytes)
-      render(slice.bytes, order.first_items(slice.room else order.size))
+      stretch = Stretch.of(slice.bytes, order)
+      (render(slice.bytes, order.first_items(slice.room else order.size)), stretch)
     },
-    add,
+    (edit so_far, take part) => {
+      so_far.1.extend(part.1)
+      add(edit so_far.0, take part.0)
+    },
   )
 
+  @size -= passed.size
+  if is_last and rest.room != 0 and @size != 0 { panic("every held row is released") }
   @traffic = rest.merge.meter
   @held = (take rest.merge.segments).into_filtered(segment => not segment.is_used_up())
   sum
+}
+
+// Records that have been checked to be in index order: the first, the last, and their whole size.
+type Stretch { first: List<u8> = [], last: List<u8> = [], size: Size = 0 }
+
+fn Stretch.of(bytes: [u8], order: [Item]) -> Stretch {
+  claim records.is_whole_order(bytes, order) and result.size == bytes.size
+
+  if not records.is_whole_order(bytes, order) {
+    panic("a slice is sorted, and keeps each row once")
+  }
+
+  Stretch {
+    first: records.head_at(bytes, order[0].start()),
+    last: records.head_at(bytes, order[order.size - 1].start()),
+    size: bytes.size,
+  }
+}
+
+fn Stretch.extend(edit self, next: Stretch) {
+  claim old @size == 0 or records.is_before(old @last, 0, next.first, 0)
+  claim @last == next.last and @size == old @size + next.size
+
+  if @size == 0 {
+    @first = next.first
+  } else if not records.is_before(@last, 0, next.first, 0) {
+    panic("each slice comes after the one before it")
+  }
+
+  @last = next.last
+  @size += next.size
 }
 
 type Release { merge: Merge, room: Size? }

@@ -1,5 +1,8 @@
 import io
+import runtime
+import sim
 import system { FakeDisk }
+import tasks
 import ./pages { Damaged, Meter }
 
 with Fs, Disk, FileInfo, FileControl = FakeDisk.new()
@@ -110,6 +113,35 @@ test "a damaged spill is a failure" {
   byte = holding.files[0].read_all()[at]
   holding.files[0].write_at(at, [byte ^ each(1, 128)])
   expect holding.released(none) fails Damaged { .. }
+}
+
+// What a bug in the sort or the merge could do.
+type Slip = row_twice | blocks_out_of_order | row_lost
+
+test "a slip in the order, or a row that's lost or repeated, stops the release" {
+  slip = each(Slip.all)
+  sim.allow_panics(1)
+  outcome = tasks.isolated(() => {
+    var holding = holding_in(1 << 20)
+    bytes = bytes_of(many_rows())
+    var order = records.in_order(bytes)
+    match slip {
+      :row_twice => order[7] = order[8]
+      :blocks_out_of_order => order.swap(7, 290)
+      :row_lost => order.remove(7)
+    }
+
+    holding.push(:sorted(segments.pack(bytes, order, 64, 0), bytes.size))
+    "{holding.released(none).size} rows"
+  }) catch tasks.StopReport(_) {
+    runtime.last_stop()?.message else ""
+  }
+
+  expect outcome.contains(match slip {
+    :row_twice => "keeps each row once"
+    :blocks_out_of_order => "each slice comes after"
+    :row_lost => "every held row is released"
+  })
 }
 
 test "a full disk is a failure" {

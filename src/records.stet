@@ -40,10 +40,13 @@ pub fn count(records: [u8]) -> Size {
 }
 
 // Index order is by key, and then by address.
+pub spec fn precedes(a_key: [u8], a_address: Int, b_key: [u8], b_address: Int) -> Bool {
+  a_key.less(b_key) or (a_key == b_key and a_address < b_address)
+}
+
 pub inline fn is_before(a: [u8], a_at: Size, b: [u8], b_at: Size) -> Bool {
   claim result
-    == (key_at(a, a_at).less(key_at(b, b_at))
-      or (key_at(a, a_at) == key_at(b, b_at) and address_at(a, a_at) < address_at(b, b_at)))
+    == precedes(key_at(a, a_at), address_at(a, a_at), key_at(b, b_at), address_at(b, b_at))
 
   match keys.compare(key_at(a, a_at), key_at(b, b_at)) {
     :less => true
@@ -113,6 +116,31 @@ pub fn in_order(records: [u8]) -> List<Item> {
   }
 
   items
+}
+
+// Whether each of these records comes before the next, so that none is there twice, and together
+// they're as long as all of the records.
+pub fn is_whole_order(records: [u8], order: [Item]) -> Bool {
+  claim if result {
+    every i in 1..order.size {
+      is_before(records, order[i - 1].start(), records, order[i].start())
+    }
+  }
+
+  claim if result {
+    order.sum(item => end_at(records, item.start()) - item.start()) == records.size
+  }
+
+  var size = 0
+  for at, item in order {
+    if at > 0 and not is_before(records, order[at - 1].start(), records, item.start()) {
+      return false
+    }
+
+    size += end_at(records, item.start()) - item.start()
+  }
+
+  size == records.size
 }
 
 fn insertion_sort(records: [u8], edit items: [Item]) {

@@ -67,3 +67,23 @@ test "so are any keys" (all_keys: List<List<u8>>) {
     row: [],
   }))
 }
+
+test "an order is refused if a record is out of place, missing or there twice" {
+  var buffer = Buffer()
+  for plain in records_of([:same, :zeros], 6, 1, 1, true) {
+    add(edit buffer, plain.key, u64(plain.address), plain.row)
+  }
+
+  bytes = buffer.into_list()
+  order = in_order(bytes)
+  expect is_whole_order(bytes, order)
+
+  (at, other) = (each(0..6), each(0..6))
+  var swapped = copy order, repeated = copy order, short = copy order
+  swapped.swap(at, other)
+  repeated[at] = order[other]
+  short.remove(at)
+  expect is_whole_order(bytes, swapped) == (at == other)
+  expect is_whole_order(bytes, repeated) == (at == other)
+  expect not is_whole_order(bytes, short)
+}

@@ -117,6 +117,40 @@ type Leaves {
   at: Size = 0,               // the next of those
 }
 
+// A node's keys never fall. The builder was given them in that order.
+spec fn are_sorted(stored: [Stored], node: [u8]) -> Bool {
+  (every entry in stored { entry.key_start <= entry.key_end <= node.size })
+    and every j in 0..stored.size {
+      every i in 0..j { not key_of(stored[j], node).less(key_of(stored[i], node)) }
+    }
+}
+
+spec fn key_of(entry: Stored, node: [u8]) -> [u8] {
+  node.slice(entry.key_start, entry.key_end) else []
+}
+
+// Where a node's entries stop being before the range.
+fn range_start(stored: [Stored], node: [u8], range: Range) -> Size {
+  claim if are_sorted(stored, node) {
+    every i, entry in stored {
+      (i < result) == (range.from is some(from) and key_of(entry, node).less(from))
+    }
+  }
+
+  stored.partition_point(entry => range.starts_after(entry.key_in(node)))
+}
+
+// Where they start to be beyond it.
+fn range_end(stored: [Stored], node: [u8], range: Range) -> Size {
+  claim if are_sorted(stored, node) {
+    every i, entry in stored {
+      (i >= result) == (range.to is some(to) and to.less(key_of(entry, node)))
+    }
+  }
+
+  stored.partition_point(entry => not range.ends_before(entry.key_in(node)))
+}
+
 // Descends to the first leaf that can have a key in the range.
 fn Tree.leaves(
   self,
@@ -148,15 +182,19 @@ fn Leaves.read_node(edit self, file: io.File, edit meter: Meter) {
   @next_page = block.next_page
   @node = take block.contents
   if not entries.list_stored(@node, edit @stored) { fail pages.damaged_page(file, page) }
-  @at = @stored.partition_point(entry => @range.starts_after(entry.key_in(@node)))
+  @at = range_start(@stored, @node, @range)
 }
 
 // Returns false if there are no entries left.
 fn Leaves.fill(edit self, file: io.File, edit meter: Meter) -> Bool {
+  claim if succeeds {
+    result == @has_next() and (result or @next_page >= @leaves_end)
+  }
+
   while @at >= @stored.size {
     if @next_page >= @leaves_end { return false }
     @read_node(file, edit meter)
-    end = @stored.partition_point(entry => not @range.ends_before(entry.key_in(@node)))
+    end = range_end(@stored, @node, @range)
     if end < @stored.size { @next_page = @leaves_end }
     @stored.truncate(end)
   }
@@ -164,6 +202,7 @@ fn Leaves.fill(edit self, file: io.File, edit meter: Meter) -> Bool {
   true
 }
 
+inline fn Leaves.has_next(self) -> Bool { @at < @stored.size }
 inline fn Leaves.next_key(self) -> [u8] { @stored[@at].key_in(@node) }
 
 // Returns the position of the first entry in this leaf that has to wait.
@@ -212,6 +251,32 @@ fn Walk.fill(edit self, files: Files, edit meter: Meter) -> Bool {
   has_older = @older.fill(files.of_older(), edit meter)
   has_newer = @newer.fill(files.newer, edit meter)
   if not has_older and not has_newer { return false }
+  @start_turn()
+  true
+}
+
+spec fn Leaves.key_at(self, at: Int) -> [u8] {
+  if @stored.get(at) is some(entry) { key_of(entry, @node) } else { [] }
+}
+
+// Chooses the tree whose next entry comes first, and how many of its entries can go.
+fn Walk.start_turn(edit self) {
+  proved require @older.has_next() or @newer.has_next()
+  claim identical(@older, old @older) and identical(@newer, old @newer)
+
+  // No entry goes ahead of the other tree's next one. Of equal keys, the older tree's go first.
+  claim if @is_newer_turn and @older.has_next() and are_sorted(@newer.stored, @newer.node) {
+    every at in @newer.at..@turn_end { @newer.key_at(at).less(@older.key_at(@older.at)) }
+  }
+
+  claim if not @is_newer_turn and @newer.has_next() and are_sorted(@older.stored, @older.node) {
+    every at in @older.at..@turn_end { not @newer.key_at(@newer.at).less(@older.key_at(at)) }
+  }
+
+  // The turn isn't empty.
+  claim if @is_newer_turn { @newer.at < @turn_end } else { @older.at < @turn_end }
+
+  (has_older, has_newer) = (@older.has_next(), @newer.has_next())
   @is_newer_turn =
     not has_older or (has_newer and keys.is_less(@newer.next_key(), @older.next_key()))
   @turn_end = if @is_newer_turn {
@@ -219,8 +284,6 @@ fn Walk.fill(edit self, files: Files, edit meter: Meter) -> Bool {
   } else {
     @older.first_waiting(key => has_newer and keys.is_less(@newer.next_key(), key))
   }
-
-  true
 }
 
 // Goes past each entry for which `passes` is true, and stops at the first other one. Returns false

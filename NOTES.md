@@ -1,6 +1,11 @@
 # Notes
 
 ## Open questions about the spec
+- **Should the smooth scan stay within twice the cost of a plain scan?** The spec sets no such
+  bound, and the pace doesn't keep one. When matches come in bursts that are far apart, each burst
+  widens the next run, which then finds nothing after its own burst. That cost 2.05 times the index
+  scan with bursts of 2 to 12 rows, and 4.7 times with 2,000 to 3,000. A tighter bound would need
+  another rule for the run length, so the rule is left as it is.
 - **What is a "single index lookup"?** A lookup that took only its own row would have to read that
   page again for the page's other matches, which the spec forbids. So a lookup reads one page and
   keeps every match on it, from the first lookup on.

@@ -24,6 +24,7 @@ pub inline fn compare(a: [u8], b: [u8]) -> Order {
   claim (result is :less) == a.less(b)
   claim (result is :equal) == (a == b)
 
+  // Whichever word is less, so is its key.
   proof words_keep_order(a, b)
   proof words_keep_order(b, a)
   proof big_endian_order(padded(a), padded(b))

@@ -26,15 +26,8 @@ fn window_of(range: Range) -> Window {
     (not range.includes(key) or low <= keys.first_word(key) <= high)
       and (range.includes(key) or not low < keys.first_word(key) < high)
   } by {
-    if range.from is some(from) {
-      keys.words_keep_order(key, from)
-      keys.words_keep_order(from, key)
-    }
-
-    if range.to is some(to) {
-      keys.words_keep_order(key, to)
-      keys.words_keep_order(to, key)
-    }
+    if range.from is some(from) { keys.words_keep_order(from, key) }
+    if range.to is some(to) { keys.words_keep_order(key, to) }
   }
 
   Window { low, width: max(high, low) - low }
@@ -115,7 +108,6 @@ fn Matcher.list_candidates(self, page: Size, contents: [u8], edit candidates: Li
   var at: Size = 0, slot: u32 = 0
   while at < contents.size {
     invariant span_of(contents, slot) == buffers.span_at(contents, at)
-    invariant are_rows_of(candidates, contents)
     invariant every row in candidates { row.slot < slot }
     invariant every earlier in 0..Int(slot) {
       if @key_of(contents, earlier) is some(key) and @range.includes(key) {

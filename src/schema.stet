@@ -37,8 +37,6 @@ pub fn biased(number: Int) -> u64 {
 // Integers' cells compare as the integers do.
 pub proof fn cells_keep_order(a: Int, b: Int) {
   claim biased(a).be_bytes().less(biased(b).be_bytes()) == (a < b)
-
-  big_endian_order(biased(a).be_bytes(), biased(b).be_bytes())
 }
 
 pub fn unbiased(stored: u64) -> Int {

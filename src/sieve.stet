@@ -64,9 +64,7 @@ inline fn Sieve.take_matches(
 
   claim if succeeds { taken_count() == matches.size or takings.lines.count == room }
 
-  for at, located in matches {
-    invariant taken_count() == at
-
+  for located in matches {
     (row, place) = (located.row_in(contents), located.place_on(page))
     if @pointed_to is some(entry) and entry.place == place {
       if matcher.key_in(row) != entry.key { fail scans.stray(place) }

@@ -229,11 +229,6 @@ pub fn Table.read_pages<E>(
   per_read = min(read_size.ceil_div(page_size), full_end - first)
   var blocks = List.filled(per_read * page_size, u8(0)), next = blocks.size
   for page in first..end {
-    invariant blocks.size % page_size == 0 and next % page_size == 0
-    invariant page >= full_end
-      or (next <= blocks.size
-        and blocks.size > 0
-        and page * page_size + blocks.size - next <= full_end * page_size)
     invariant page >= full_end or every pages.read_into(_, at, earlier) returned _ {
       at + earlier.size <= page * page_size + blocks.size - next
     }

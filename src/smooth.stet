@@ -85,7 +85,13 @@ fn read_run(edit scan: Scan, edit map: PageMap, entry: Entry, run: Run) -> Sight
 fn pass_read(edit scan: Scan, edit walk: Walk, map: PageMap) {
   (files, page_size) = (scan.source.index_files, scan.source.page_size())
   if not scan.sieve.query.is_sorted {
-    _ = walk.pass_while(files, edit scan.work.index_reads, (_, place) => map.was_read(place.page))
+    _ = walk.pass_while(files, edit scan.work.index_reads, (_, place) => {
+      // The only entries that it skips are those whose rows have been found.
+      claim result == map.was_read(place.page)
+
+      map.was_read(place.page)
+    })
+
     return
   }
 
@@ -94,6 +100,9 @@ fn pass_read(edit scan: Scan, edit walk: Walk, map: PageMap) {
     room = scan.room()
     var due = Roster(), next: Entry? = none
     _ = walk.pass_while(files, edit scan.work.index_reads, (key, place) => {
+      // It only passes an entry whose page has been read, and then that entry is due.
+      claim not result or (map.was_read(place.page) and due.count == old due.count + 1)
+
       if not map.was_read(place.page) or due.bytes().size >= roster_bytes {
         next = Entry { key, place }
         return false

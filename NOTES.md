@@ -50,7 +50,8 @@
   very small one isn't written at all. The matches in the stretch of table that's being read, up to
   2 MiB or one page, only count as held once the scan goes on to read more.
 - Sorting takes about 4 MB for each core beyond `--memory`. With less than 256 KiB of `--memory`, a
-  sorted scan keeps to one core and smaller buffers.
+  sorted scan keeps to one core and smaller buffers. The sorted smooth scan also keeps up to about
+  1 MiB of index entries, to compare the held rows with.
 - A file from another table counts as damaged. There are two exceptions for rows.pace: one from a
   copy of the same table, and one between two tables that earlier releases created.
 - An indexes-N.pace that an earlier release wrote isn't tied to its table. The next insert replaces

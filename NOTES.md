@@ -52,8 +52,9 @@
 - Sorting takes about 4 MB for each core beyond `--memory`. With less than 256 KiB of `--memory`, a
   sorted scan keeps to one core and smaller buffers. The sorted smooth scan also keeps up to about
   1 MiB of index entries, to compare the held rows with.
-- A file from another table counts as damaged. There are two exceptions for rows.pace: one from a
-  copy of the same table, and one between two tables that earlier releases created.
+- Rows, indexes or a catalog from another table count as damaged, once a page is read that doesn't
+  belong with the catalog. That can't be told of a rows.pace from a copy of the same table, or
+  between two tables that earlier releases created. Another table's statistics are believed.
 - An indexes-N.pace that an earlier release wrote isn't tied to its table. The next insert replaces
   it, unless there's still no row after those N.
 - Earlier releases refuse a table that this one has created or inserted into, as damaged.

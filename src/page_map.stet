@@ -59,6 +59,7 @@ pub fn PageMap.take_run(edit self, page: Size, length: Size) -> Run {
     @was_read(other) == ((old self).was_read(other) or result.first <= other < result.end)
   }
 
+  claim every other: Int { @had_match(other) == (old self).had_match(other) }
   claim @has_read(result.first, result.end)
   claim every first: Size {
     every end: Size {

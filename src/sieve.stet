@@ -131,7 +131,9 @@ fn Sieve.sift(self, source: Table, piece: Run, space: Space, room: Size?) -> (Fo
   source.read_pages(piece.first, piece.end, read_size, (page, contents) => {
     // The page's count is that of the matches that were listed.
     claim if succeeds and @pointed_to is not none {
-      found.match_counts == old found.match_counts + [matches.size]
+      any Matcher.list_matches(_, searched, _, listed) returned _ {
+        searched == page and found.match_counts == old found.match_counts + [listed.size]
+      }
     }
 
     matcher.list_matches(page, contents, edit matches)

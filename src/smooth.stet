@@ -123,6 +123,12 @@ fn pass_read(edit scan: Scan, edit walk: Walk, map: PageMap) {
 
 // Returns the next entry whose page hasn't been read, unless the scan is over first.
 fn next_unread(edit scan: Scan, edit walk: Walk, map: PageMap) -> Entry? {
+  // It doesn't drop an entry that it has taken from the index.
+  claim Walk.next.calls.size <= 1
+  claim if succeeds {
+    scan.is_over() or any Walk.next returned next { next == result }
+  }
+
   pass_read(edit scan, edit walk, map)
   if scan.is_over() { return none }
   entry = try walk.next(scan.source.index_files, edit scan.work.index_reads)
@@ -145,6 +151,8 @@ pub fn follow_index(edit scan: Scan) {
 
   // Anything else that it reads is a node of the index, or a spill.
   claim never uses files except [Scan.read_pages, pages.read_block, holding.Holding.release]
+
+  claim never uses Walk.next except [next_unread, last_wanted_entry]
 
   // The first run is one page. Each later length follows from the last one and its matches.
   claim before PageMap.take_run(_, _, length) {

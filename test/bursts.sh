@@ -37,7 +37,7 @@ for shape in "2 12 5000 210" "20 200 500 270" "200 1000 100 390" "2000 3000 40 4
           best = cost["index"] < cost["table"] ? cost["index"] : cost["table"]
           exit !(0 < cost["smooth"] && 100 * cost["smooth"] <= percent * best)
         }
-      ' || { echo "bursts of $1 to $2 rows, albums $first to $((first + more)):"; cat costs; exit 1; }
+      ' || { echo "bursts of $1 to $2, albums $first and $more more:"; cat costs; exit 1; }
     done
   done
 done

@@ -88,6 +88,31 @@ test "whatever fails as the cores insert, the rows are kept whole or not at all"
   check_insert(has_succeeded)
 }
 
+// The simulation varies the cores' order too, but only has time for some of the faults.
+test "so they are at each change to the disk, if it fails or the power is cut" {
+  set_time_limit(120s)
+  is_power_cut = each(false, true)
+  set_up()
+  changes_before = Fs.changes_tried
+  insert("more.csv")
+  change_count = Fs.changes_tried - changes_before
+
+  var failure_count = 0
+  for change in 0..change_count {
+    io.remove_tree("table")
+    set_up()
+    if is_power_cut { Fs.power_loss_after = change } else { Fs.failing_changes = [change] }
+    has_succeeded = tried_insert()
+    Disk.restart(change)
+    check_insert(has_succeeded)
+    failure_count += Int(not has_succeeded)
+  }
+
+  // An insert can do without removing the old base, and, if the disk then works again, without
+  // giving the new catalog the old one's permissions.
+  expect failure_count == change_count - if is_power_cut { 1 } else { 2 }
+}
+
 test "so they are wherever the disk fills up" {
   set_up()
   var room = 0, failed_files = Set<Text>()

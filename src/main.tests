@@ -329,6 +329,23 @@ test "so is a base from a copy of the table that has since had other rows" with 
   })
 }
 
+test "an insert under another table's catalog fails, so the right one can be put back"
+    with scenarios {
+  with_media(() => {
+    _ = output_of("create ours key:int note:text --index key --page-size 64")
+    insert_keys("ours", 1)
+    rows = output_of("scan ours key --sorted")
+    catalog = read_file_bytes("ours/catalog.pace") else panic("the table has this file")
+
+    copy_file("catalog.pace", "media", "ours")
+    expect run_command("insert ours more.csv")
+      == refusal(1, "damaged data in \"page 0 of ours/rows.pace\"")
+
+    write_file("ours/catalog.pace", catalog)
+    expect output_of("scan ours key --sorted") == rows
+  })
+}
+
 // A table of 80 photos, as the first release wrote it, with its whole indexes in the catalog's
 // file.
 const first_release = embed "first_release/"

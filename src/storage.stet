@@ -285,6 +285,13 @@ pub fn begin_insert(folder: Path, space: Space) -> Insert {
     any open returned before { size == before.catalog.full_pages * before.page_size() }
   }
 
+  // It doesn't take the word of a catalog that counts pages, until one of them has borne it out.
+  claim before io.File.resize(_, size) {
+    size == 0 or any open returned before {
+      any pages.unseal(_, _, stamp) returned some(_) { stamp == before.catalog.rows_stamp }
+    }
+  }
+
   lock = io.lock("{folder}/") catch io.Error { reason: :missing, .. } { fail Refusal.no_table }
   before = open(folder)
 

@@ -1,3 +1,4 @@
+import clock { FakeRandom }
 import io
 import system { FakeDisk }
 import ./entries { Entry }
@@ -7,6 +8,9 @@ import ./plain_rows
 import ./schema { Column, Range }
 
 with Fs, Disk, FileInfo, FileControl = FakeDisk.new()
+
+// Generated numbers would often give two tables the same stamp.
+with Random = FakeRandom.new()
 
 const layout = Layout {
   columns: [Column { name: "title", kind: :text }],
@@ -146,6 +150,43 @@ test "rows that have lost their catalog aren't written over" {
   insert_titles(["a".repeat(50), "b".repeat(50)])
   io.remove("media/catalog.pace")
   expect create("media", layout) fails :table_exists
+}
+
+// Each of these rows has a page of its own, so with two or more, rows.pace isn't empty.
+type RowCount = Int where 2 <= it <= 80
+
+fn files_of_media() -> List<(Text, List<u8>)> {
+  io.list_names("media").map(name => (name, io.read("media/{name}")))
+}
+
+test "an insert changes nothing if the rows and the catalog are of different tables" (
+  ours: RowCount,
+  theirs: RowCount,
+  added: RowCount,
+) {
+  path: Path = "media/{each("rows.pace", "catalog.pace")}"
+  check_inserts([batch_of(theirs)])
+  foreign = io.read(path)
+  io.remove_tree("media")
+  check_inserts([batch_of(ours)])
+  io.save(path, foreign)
+
+  files = files_of_media()
+  expect insert_titles(List.filled(added, "a".repeat(50))) fails Damaged { .. }
+  expect files_of_media() == files
+}
+
+test "a table with damaged pages can still grow, as long as one is sound" {
+  check_inserts([batch_of(5)])
+  sound_page = each(0..4)
+  var blocks = io.read("media/rows.pace")
+  for page in 0..4 {
+    if page != sound_page { blocks[64 * page] ^= 1 }
+  }
+
+  io.save("media/rows.pace", blocks)
+  insert_titles(["a".repeat(50)])
+  expect open("media").catalog.row_count == 6
 }
 
 test "a file that's cut short is refused" {

@@ -55,6 +55,8 @@
 - Rows, indexes or a catalog from another table count as damaged, once a page is read that doesn't
   belong with the catalog. That can't be told of a rows.pace from a copy of the same table, or
   between two tables that earlier releases created. Another table's statistics are believed.
+- An insert fails, and changes nothing, if the catalog counts pages in rows.pace and none of them
+  belongs with it. One sound page is enough for it to go on.
 - An indexes-N.pace that an earlier release wrote isn't tied to its table. The next insert replaces
   it, unless there's still no row after those N.
 - Earlier releases refuse a table that this one has created or inserted into, as damaged.

@@ -277,6 +277,19 @@ pub type Insert {
   space: Space,
 }
 
+// Fails if the catalog counts pages, and not one of them is its own. Any that's sound will do, so
+// that a damaged page doesn't stop the table from growing.
+fn Table.check_rows_are_own(self) {
+  if @catalog.full_pages == 0 { return }
+  var block = List.filled(@page_size(), u8(0))
+  for page in 0..@catalog.full_pages {
+    @read_blocks(@rows_file, page, edit block)
+    if pages.unseal(page, block, @catalog.rows_stamp) is not none { return }
+  }
+
+  fail pages.damaged_page(@rows_file, 0)
+}
+
 // Waits until no other insert is under way.
 pub fn begin_insert(folder: Path, space: Space) -> Insert {
   // It only cuts off pages that the catalog doesn't count, as read once it has the lock.
@@ -294,6 +307,7 @@ pub fn begin_insert(folder: Path, space: Space) -> Insert {
 
   lock = io.lock("{folder}/") catch io.Error { reason: :missing, .. } { fail Refusal.no_table }
   before = open(folder)
+  before.check_rows_are_own()
 
   // This clears away whatever an interrupted insert left.
   _ = file_changes.remove_temps(folder)

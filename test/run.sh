@@ -27,5 +27,15 @@ diff places.csv out
 expect_exit 1 "$PROGRAM" insert db/places missing.csv
 expect_text err 'no such file or folder'
 
+# An insert whose report is lost says that its rows are in, so that nobody inserts them again.
+to_full_disk() { "$@" > /dev/full; }
+expect_exit 1 to_full_disk "$PROGRAM" insert db/places places.csv
+expect_text err "inserted 3 rows, but couldn't say so"
+expect_exit 0 "$PROGRAM" scan db/places id
+[ "$(wc -l < out)" = 7 ]
+
+expect_exit 1 to_full_disk "$PROGRAM" analyze db/places
+expect_text err "analyzed 6 rows, but couldn't say so"
+
 expect_exit 0 "$PROGRAM" --help
 expect_text out usage

@@ -5,6 +5,7 @@ import csv
 import io
 import ./csv_input
 import ./holding { Space }
+import ./output { Lines }
 import ./pages { PageSize }
 import ./report
 import ./scans { Method, Query }
@@ -178,6 +179,9 @@ fn analyze(folder: Path) {
 }
 
 fn run(command: Command) {
+  // Output only leaves by calls that fail if it's lost. `scan` prints its lines inside one.
+  claim never uses Stdout except [io.with_stdout, io.write_stdout, Lines.print]
+
   match command {
     :create(folder, columns, options) => create(folder.path(), columns, options)
     :insert(folder, file) => insert(folder.path(), file?.path())

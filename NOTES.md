@@ -61,4 +61,8 @@
   it, unless there's still no row after those N.
 - Earlier releases refuse a table that this one has created or inserted into, as damaged.
 - The exit code is 2 for a mistake in the command line, and 1 for any other failure. A scan that
-  fails may already have printed some rows.
+  fails may already have printed some rows. `scan` and `compare` end quietly with 141 if their
+  reader goes away, and `--help` exits with 101 if it can't be printed.
+- An `insert` or `analyze` that has saved its change, and can't print that, says so on standard
+  error and exits with 1. An insert whose very last sync fails also exits with 1 with its rows in
+  the table, and doesn't say that they are.

@@ -3,6 +3,7 @@ import cli
 import cores
 import csv
 import io
+import system
 import ./csv_input
 import ./holding { Space }
 import ./output { Lines }
@@ -98,9 +99,23 @@ fn create(folder: Path, descriptions: [Text], options: Create) {
   storage.create(folder, Layout { columns, indexed, page_size: options.page_size })
 }
 
+// A change was saved, and only the line that says so was lost.
+data Unreported { change: Text, cause: io.Error }
+
+Unreported is Shown {
+  fn text(self) -> LogLine {
+    "{system.unquoted_line(@change)}, but couldn't say so: {@cause}"
+  }
+}
+
+fn report_saved(change: Str) {
+  io.write_stdout("{change}\n") catch cause { fail Unreported { change, cause } }
+}
+
 fn insert(folder: Path, file: Path?) {
   // It doesn't report rows that a crash could still lose.
-  claim before Console.print(_) { storage.Insert.commit returned _ }
+  claim before report_saved(_) { storage.Insert.commit returned _ }
+  claim never uses Stdout except [report_saved]
   claim if succeeds { storage.Insert.commit returned _ }
 
   input = io.reader_or_stdin(file)
@@ -108,7 +123,7 @@ fn insert(folder: Path, file: Path?) {
   pending = csv_input.add_rows(input, storage.begin_insert(folder, space), space.piece_bytes)
   count = pending.row_count
   pending.commit()
-  Console.print("inserted {count.with_noun("row", "rows")}")
+  report_saved("inserted {count.with_noun("row", "rows")}")
 }
 
 fn query_of(source: Table, name: Str, search: Search) -> Query {
@@ -175,7 +190,7 @@ fn compare(folder: Path, column: Str, search: Search, options: Compare) {
 fn analyze(folder: Path) {
   gathered = statistics.gather(storage.open(folder))
   gathered.save(folder)
-  Console.print("analyzed {gathered.row_count.with_noun("row", "rows")}")
+  report_saved("analyzed {gathered.row_count.with_noun("row", "rows")}")
 }
 
 fn run(command: Command) {

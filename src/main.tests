@@ -191,6 +191,16 @@ test "a reader that goes away ends the tool with 141" with scenarios {
   })
 }
 
+test "an insert whose reader goes away says that its rows are in" with scenarios {
+  with_media(() => {
+    process = start_command("insert media more.csv")
+    process.close_output()
+    expect process.wait_for_exit(1m) == 1
+    expect process.stderr().starts_with("pace: inserted 3 rows, but couldn't say so")
+    expect ids_of("scan media id --from 7 --sorted") == "7 8 9"
+  })
+}
+
 // Between them, these read all of the table's files.
 const reads: List<Text> = ["scan media id --method table", "scan media year --sorted"]
 

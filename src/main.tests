@@ -104,6 +104,22 @@ test "compare prints each method's pages and cost" with scenarios {
   })
 }
 
+test "a run that the limit cuts short only shows the pages that were read" with scenarios {
+  with_media(() => {
+    expect output_of("compare media year --from 2019 --limit 3 --runs") == """
+      scan    rows  index pages  table pages  spill pages  seeks  cost
+      smooth     3            1            2            0      2    21
+      index      3            1            3            0      3    31
+      table      3            0            2            0      1    11
+
+      run length  first page  pages read  with matches
+               1           0           1             1
+               2           1           1             1
+
+      """
+  })
+}
+
 fn guess_of(arguments: Str) -> Text { output_of(arguments).lines().last() else "" }
 
 test "statistics go stale until the table is analyzed again" with scenarios {

@@ -6,6 +6,7 @@ import random { Rng }
 import system { FakeDisk, FakeStdout, OpenFile }
 import ./holding { Space }
 import ./pages
+import ./report
 import ./scans { Method, Query, Work }
 import ./schema { Column, Range }
 import ./storage { Layout, Table }
@@ -119,6 +120,13 @@ PageWatcher is Disk {
   }
 }
 
+// Adds up the column "pages read" of what `compare --runs` would print.
+fn pages_shown_in_runs(work: Work) -> Int {
+  report.strides(work.strides).lines()[1..].sum(line => {
+    line.words().get(2)?.to_int() else panic("the third column is a number")
+  })
+}
+
 fn check_reads(method: Method, source: Table, work: Work, pages_read: [Int]) {
   if method is :index { return }
   expect Set.of(pages_read).size == pages_read.size
@@ -127,6 +135,7 @@ fn check_reads(method: Method, source: Table, work: Work, pages_read: [Int]) {
   unfilled_pages = source.page_count() - source.catalog.full_pages
   expect pages_read.size <= work.table_reads.pages <= pages_read.size + unfilled_pages
   if method is :smooth {
+    expect pages_shown_in_runs(work) == work.table_reads.pages
     expect pages_read.all(
       page => work.strides.any(stride => stride.run.first <= page < stride.run.end)
     )

@@ -33,6 +33,8 @@
 - With `--sorted` and `--limit`, only the rows within the limit count as matches for the run length.
 - A run stops short at pages that have been read. If it's dense, the run length grows to twice the
   pages that it did read, or else stays as it is.
+- If `--limit` ends the scan inside a run, `--runs` shows the pages that were read by then, and the
+  matches up to the page where it ended.
 - A second match on the page that the index pointed to, or one that's been seen within eight pages
   of the run, counts as one more page with a match.
 - The smooth and index scans refuse a column with no index, and so does `compare`.

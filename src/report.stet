@@ -55,7 +55,7 @@ pub fn strides(taken: [Stride]) -> Text {
     numbers: List<Int> = [
       stride.run_length,
       stride.run.first,
-      stride.run.end - stride.run.first,
+      stride.pages_read,
       stride.matching_pages,
     ]
 

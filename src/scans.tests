@@ -68,7 +68,8 @@ fn expected_strides(ids: [Int], page_count: Size) -> List<Stride> {
     })
 
     matching_pages = Set.of(ids.map(other => other / 4)).count(other => first <= other < end)
-    strides.push(Stride { run: Run { first, end }, run_length: length, matching_pages })
+    run = Run { first, end }
+    strides.push(Stride { run, run_length: length, pages_read: end - first, matching_pages })
     is_read[first..end].fill(true)
     is_dense = 8 * (matching_pages - 1 + Int(has_company)) >= end - first
     length = if is_dense { (2 * (end - first)).clamp(length, 256) } else { max(length / 2, 1) }

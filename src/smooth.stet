@@ -17,7 +17,12 @@ import ./storage { Table }
 const pieces_in_roster = 4
 
 // One run of a scan: where it was, how long it was allowed to be, and what it found.
-pub data Stride { run: Run, run_length: Size, matching_pages: Size = 0 }
+pub data Stride {
+  run: Run,
+  run_length: Size,
+  pages_read: Size,  // A limit may end the scan before the run's end.
+  matching_pages: Size = 0,
+}
 
 // A sorted scan with a limit only wants the index's first entries. Later rows don't count as
 // matches, or the first screen of a long list would be read as if the whole list were wanted.
@@ -217,10 +222,12 @@ pub fn follow_index(edit scan: Scan) {
 
     entry = next_unread(edit scan, edit walk, map) else break
     run = map.take_run(entry.place.page, speed.run_length)
+    pages_before = scan.work.table_reads.pages
     sighting = read_run(edit scan, edit map, entry, run)
     scan.work.strides.push(Stride {
       run,
       run_length: speed.run_length,
+      pages_read: scan.work.table_reads.pages - pages_before,
       matching_pages: sighting.matching_pages,
     })
 

@@ -176,6 +176,13 @@ fn Tree.leaves(
 
 // Reads the next node, and goes to its first entry that isn't before the range.
 fn Leaves.read_node(edit self, file: io.File, edit meter: Meter) {
+  claim @range == old @range
+  claim if succeeds and are_sorted(@stored, @node) {
+    every i, entry in @stored {
+      (i < @at) == (@range.from is some(from) and key_of(entry, @node).less(from))
+    }
+  }
+
   page = @next_page
   block = pages.read_block(file, @page_size, page, @stamp)
   @head.transfer(page, block.next_page - page, edit meter)
@@ -191,15 +198,34 @@ fn Leaves.fill(edit self, file: io.File, edit meter: Meter) -> Bool {
     result == @has_next() and (result or @next_page >= @leaves_end)
   }
 
+  claim if succeeds {
+    Leaves.cut_to_range.calls.size == Leaves.read_node.calls.size
+  }
+
   while @at >= @stored.size {
     if @next_page >= @leaves_end { return false }
     @read_node(file, edit meter)
-    end = range_end(@stored, @node, @range)
-    if end < @stored.size { @next_page = @leaves_end }
-    @stored.truncate(end)
+    @cut_to_range()
   }
 
   true
+}
+
+// Drops the leaf's entries that are beyond the range. If there are any, so are the later leaves.
+fn Leaves.cut_to_range(edit self) {
+  spec whole = old @stored
+  claim @stored.size <= whole.size and @stored == whole[..@stored.size]
+  claim @at == old @at and @node == old @node
+  claim @next_page == if @stored.size < whole.size { @leaves_end } else { old @next_page }
+  claim if are_sorted(whole, @node) {
+    every i, entry in whole {
+      (i >= @stored.size) == (@range.to is some(to) and to.less(key_of(entry, @node)))
+    }
+  }
+
+  end = range_end(@stored, @node, @range)
+  if end < @stored.size { @next_page = @leaves_end }
+  @stored.truncate(end)
 }
 
 inline fn Leaves.has_next(self) -> Bool { @at < @stored.size }

@@ -44,7 +44,12 @@ pub type Scan {
 
 // How many more rows the limit allows.
 pub fn Scan.room(self) -> Size? { @sieve.query.limit.map(limit => limit - @work.rows) }
-pub fn Scan.is_over(self) -> Bool { @room() == 0 }
+
+pub fn Scan.is_over(self) -> Bool {
+  claim result == (@sieve.query.limit == @work.rows)
+
+  @room() == 0
+}
 
 // Reads the pages in `first..end`, and prints or holds each match. Returns what they had.
 pub fn Scan.read_pages(edit self, first: Size, end: Size) -> Found {
@@ -171,6 +176,10 @@ fn Scan.read_table(edit self) {
 
 // Passes each matching row to the output, up to the query's limit.
 pub fn run(method: Method, source: Table, query: Query, space: Space, output: Output) -> Work {
+  // It goes through the table once, by one method.
+  claim smooth.follow_index.calls.size + Scan.read_table.calls.size + index_scan.run.calls.size <= 1
+  claim never uses files except [smooth.follow_index, Scan.read_table, index_scan.run]
+
   if query.limit == 0 { return Work {} }
   if method is :index {
     return index_scan.run(source, query, space.piece_bytes, output)

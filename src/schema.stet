@@ -47,6 +47,11 @@ pub fn unbiased(stored: u64) -> Int {
 
 // Returns the cell that stores this text.
 pub fn Column.cell_of(self, text: Str) -> List<u8> {
+  claim if @kind is :text { succeeds and result == text.bytes }
+  claim if @kind is :int and text.to_int() is some(number) {
+    succeeds and result == biased(number).be_bytes()[..]
+  }
+
   match @kind {
     :text => copy text.bytes
     :int => {

@@ -108,6 +108,7 @@ fn Sieve.sift(self, source: Table, piece: Run, space: Space, room: Size?) -> (Fo
       }
   }
 
+  claim before Sieve.take_matches(_, _, _, _, _, _, allowed, _) { allowed == room }
   claim if succeeds {
     Sieve.take_matches.calls.size == Matcher.list_matches.calls.size
   }

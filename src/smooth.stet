@@ -157,6 +157,11 @@ pub fn follow_index(edit scan: Scan) {
   // Anything else that it reads is a node of the index, or a spill.
   claim never uses files except [Scan.read_pages, pages.read_block, holding.Holding.release]
 
+  // It follows the index of the query's column, over the query's range.
+  claim before Table.walk(_, column, range, _) {
+    column == (old scan.sieve).query.column and range == (old scan.sieve).query.range
+  }
+
   claim never uses Walk.next except [next_unread, last_wanted_entry]
 
   // The first run is one page. Each later length follows from the last one and its matches.

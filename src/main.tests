@@ -137,6 +137,18 @@ test "statistics go stale until the table is analyzed again" with scenarios {
   })
 }
 
+test "long keys don't make the statistics large, and are still expected to match" with scenarios {
+  with_media(() => {
+    notes = ["a", "b", "c", "d"].map(letter => letter.repeat(5000))
+    _ = output_of("create notes note:text --index note")
+    _ = output_of("insert notes", "note\n{notes.join("\n")}")
+    _ = output_of("analyze notes")
+    expect read_file_bytes("notes/statistics.pace") is some(saved) and saved.size < 2000
+    expect guess_of("compare notes note --from {notes[1]} --to {notes[2]}")
+      .starts_with("Statistics from 4 rows expect 2 matches")
+  })
+}
+
 test "statistics make no difference to the scans" with scenarios {
   with_media(() => {
     costs = output_of("compare media year")

@@ -10,6 +10,9 @@ import ./storage { Table }
 
 const max_samples = 1000
 
+// A key can be as long as a page, and a guess needs only its start.
+const max_sample_bytes = 256
+
 // For each indexed column, the keys at evenly spaced positions in its index.
 pub data Statistics { row_count: Size, samples: Map<Size, List<List<u8>>> }
 
@@ -18,6 +21,12 @@ Statistics is Bytes { is_saved = true }
 fn path_in(folder: Path) -> Path { "{folder}/statistics.pace" }
 
 pub fn gather(source: Table) -> Statistics {
+  claim if succeeds {
+    every _, keys in result.samples {
+      every key in keys { key.size <= max_sample_bytes }
+    }
+  }
+
   row_count = source.catalog.row_count
   spacing = max(row_count.ceil_div(max_samples), 1)
   var samples = Map<Size, List<List<u8>>>(), reads = Meter {}

@@ -43,6 +43,7 @@
 - Inserts into one table wait for each other. Scans never wait, and see the table as it was when
   they began.
 - Statistics only change on `analyze`. If they're damaged, `compare` fails until the next one.
+  Their guess only goes by the first 256 bytes of a key.
 - In `compare`, a read or write is a seek unless it starts where the last one in that file ended.
   Each spill counts as a file of its own, and its pages count once when they're written and once
   when they're read. Opening the table is free.

@@ -13,7 +13,7 @@ const max_samples = 1000
 // A key can be as long as a page, and a guess needs only its start.
 const max_sample_bytes = 256
 
-// For each indexed column, the keys at evenly spaced positions in its index.
+// For each indexed column, the starts of the keys at evenly spaced positions in its index.
 pub data Statistics { row_count: Size, samples: Map<Size, List<List<u8>>> }
 
 Statistics is Bytes { is_saved = true }
@@ -35,7 +35,7 @@ pub fn gather(source: Table) -> Statistics {
     var position = 0, next_sample = spacing / 2
     _ = walk.pass_while(source.index_files, edit reads, (key, _) => {
       if position == next_sample {
-        keys.push(key)
+        keys.push(key.first_items(max_sample_bytes))
         next_sample += spacing
       }
 
@@ -64,7 +64,11 @@ pub fn load(folder: Path) -> Statistics? {
 pub fn Statistics.expected_matches(self, query: Query, row_count: Size) -> Int {
   keys = @samples.get(query.column) else return 0
   if keys.is_empty() { return 0 }
-  row_count * keys.count(key => query.range.has(key)) / keys.size
+
+  // A sample that was cut short would otherwise come before a range that starts at its own key.
+  from = query.range.from.map(key => copy key.first_items(max_sample_bytes))
+  range = Range { ..query.range, from }
+  row_count * keys.count(key => range.has(key)) / keys.size
 }
 
 // A planner expects a seek for each match of an index scan, and just one for a table scan.

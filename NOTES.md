@@ -1,11 +1,28 @@
 # Notes
 
 ## Open questions about the spec
+- **Must a table be safe from files that someone has copied into its folder by hand?** Most are
+  refused, but these aren't, so rule 6 below stops short of them.
+  - A catalog that counts no full page, or an earlier catalog of the same table, is believed. The
+    rows beyond it look like an interrupted insert's, so the next insert destroys them.
+  - So is a rows.pace from a copy of the table that has since had other rows, or one that's swapped
+    between tables that earlier releases created. The table scan prints its rows and exits with 0.
+    The other scans fail only if they notice that a row isn't what the index says.
+
+  Telling them apart would take a stamp for each insert, and a record in rows.pace of whose it is
+  and what has been committed. That's another change of format, and old tables would be rewritten.
+- **Should a table's new files take the permissions of its others?** Each indexes-N.pace gets the
+  usual ones, and so does the first statistics.pace. So after `chmod 600` on a table's files, a
+  large insert makes its keys readable to others again. Restricting the folder does last.
+- **May an insert that fails have kept its rows?** Today it may, if its very last sync fails or its
+  report can't be printed, so running it again adds them twice. An exit code of its own would tell
+  a script, and an id for each insert would make it safe to repeat.
 - **Should the smooth scan stay within twice the cost of a plain scan?** The spec sets no such
   bound, and the pace doesn't keep one. When matches come in bursts that are far apart, each burst
   widens the next run, which then finds nothing after its own burst. That cost 2.05 times the index
-  scan with bursts of 2 to 12 rows, and 4.7 times with 2,000 to 3,000. A tighter bound would need
-  another rule for the run length, so the rule is left as it is.
+  scan with bursts of 2 to 12 rows, and 4.7 times with 2,000 to 3,000. Bursts of 33 pages in every
+  1,024 keep the runs at their longest, and cost 5.5 times. A tighter bound would need another rule
+  for the run length, so the rule is left as it is.
 - **What is a "single index lookup"?** A lookup that took only its own row would have to read that
   page again for the page's other matches, which the spec forbids. So a lookup reads one page and
   keeps every match on it, from the first lookup on.
@@ -40,6 +57,7 @@
 - The smooth and index scans refuse a column with no index, and so does `compare`.
 - An insert's header names every column once, in any order. Blank lines are skipped, and one bad
   row rejects the whole insert.
+- An insert that's rejected or interrupted keeps its space in rows.pace until the next insert.
 - Inserts into one table wait for each other. Scans never wait, and see the table as it was when
   they began.
 - Statistics only change on `analyze`. If they're damaged, `compare` fails until the next one.
@@ -54,10 +72,11 @@
   2 MiB or one page, only count as held once the scan goes on to read more.
 - Sorting takes about 4 MB for each core beyond `--memory`. With less than 256 KiB of `--memory`, a
   sorted scan keeps to one core and smaller buffers. The sorted smooth scan also keeps up to about
-  1 MiB of index entries, to compare the held rows with.
+  1 MiB of index entries, to compare the held rows with. Every scan takes a few pages for each core
+  too, which comes to 60 to 230 MB with the largest pages.
 - Rows, indexes or a catalog from another table count as damaged, once a page is read that doesn't
-  belong with the catalog. That can't be told of a rows.pace from a copy of the same table, or
-  between two tables that earlier releases created. Another table's statistics are believed.
+  belong with the catalog. The first open question has the exceptions. Another table's statistics
+  are believed.
 - An insert fails, and changes nothing, if the catalog counts pages in rows.pace and none of them
   belongs with it. One sound page is enough for it to go on.
 - An indexes-N.pace that an earlier release wrote isn't tied to its table. The next insert replaces

@@ -1,7 +1,7 @@
 // These tests run the real main on a simulated machine.
 import server/scenarios {
   CommandResult, check_all_or_nothing, check_concurrent, read_file_bytes, run_command,
-  start_command, write_file,
+  set_disk_fault, start_command, write_file,
 }
 
 const media_csv = """
@@ -223,9 +223,48 @@ test "an insert whose reader goes away says that its rows are in" with scenarios
   with_media(() => {
     process = start_command("insert media more.csv")
     process.close_output()
-    expect process.wait_for_exit(1m) == 1
+    expect process.wait_for_exit(1m) == 3
     expect process.stderr().starts_with("pace: inserted 3 rows, but couldn't say so")
     expect ids_of("scan media id --from 7 --sorted") == "7 8 9"
+  })
+}
+
+const three_csv = "id,title,album\n1,beach.jpg,7\n2,cake.jpg,3\n3,dog.jpg,7\n"
+const create_albums = "create t id:int title:text album:int --index album"
+
+test "an insert that's refused is safe to run again" with scenarios {
+  with_media(() => {
+    expect output_of(create_albums) == ""
+    expect run_command("insert t", three_csv.replace("dog.jpg,7", "dog.jpg,seven"))
+      == refusal(1, "line 4: expected a 64-bit integer for album, and found seven")
+    expect run_command("insert t three.csv") == refusal(1, "\"three.csv\": no such file or folder")
+    expect run_command("insert t --sorted", three_csv)
+      is CommandResult { exit_code: 2, stdout: "", .. }
+    expect output_of("scan t album --sorted") == "id,title,album\n"
+
+    expect output_of("insert t", three_csv) == "inserted 3 rows\n"
+    expect output_of("analyze t") == "analyzed 3 rows\n"
+    expect output_of("scan t album --sorted")
+      == "id,title,album\n2,cake.jpg,3\n1,beach.jpg,7\n3,dog.jpg,7\n"
+  })
+}
+
+test "a failed sync keeps no rows, unless it's the last, which exits with 3" with scenarios {
+  cause = "the system reported an error"
+  advice = "The rows may be in the table, so check before inserting them again."
+  (good_syncs, outcome, ids) = each(
+    (0, refusal(1, "\"t/rows.pace\": {cause}"), ""),
+    (1, refusal(1, "\"t/catalog.pace\": {cause}"), ""),
+    (2, refusal(3, "\"t/catalog.pace\": {cause}. {advice}"), "1 2 3"),
+    (3, CommandResult { stdout: "inserted 3 rows\n" }, "1 2 3"),
+  )
+
+  with_media(() => {
+    _ = output_of(create_albums)
+    set_disk_fault(:error_after(good_syncs), optional: outcome.exit_code == 0)
+    expect run_command("insert t", three_csv) == outcome
+    set_disk_fault(:ok)
+    expect id_set_of("scan t album") == ids
   })
 }
 

@@ -29,8 +29,15 @@ expect_text err 'no such file or folder'
 
 # An insert whose report is lost says that its rows are in, so that nobody inserts them again.
 to_full_disk() { "$@" > /dev/full; }
-expect_exit 1 to_full_disk "$PROGRAM" insert db/places places.csv
+expect_exit 0 "$PROGRAM" create db/unsaid id:int name:text --index id
+expect_exit 3 to_full_disk "$PROGRAM" insert db/unsaid places.csv
 expect_text err "inserted 3 rows, but couldn't say so"
+expect_exit 0 "$PROGRAM" scan db/unsaid id
+diff places.csv out
+
+# The exit code says so even if nothing else can.
+all_to_full_disk() { "$@" > /dev/full 2>&1; }
+expect_exit 3 all_to_full_disk "$PROGRAM" insert db/places places.csv
 expect_exit 0 "$PROGRAM" scan db/places id
 [ "$(wc -l < out)" = 7 ]
 

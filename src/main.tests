@@ -1,7 +1,8 @@
 // These tests run the real main on a simulated machine.
+import sim
 import server/scenarios {
-  CommandResult, check_all_or_nothing, check_concurrent, read_file_bytes, run_command,
-  set_disk_fault, start_command, write_file,
+  CommandResult, check_all_or_nothing, check_concurrent, main_host, power_loss, read_file,
+  read_file_bytes, run_command, set_disk_fault, start_command, write_file,
 }
 
 const media_csv = """
@@ -278,6 +279,57 @@ test "whatever fails, an insert is kept whole or not at all" with scenarios {
 test "the same goes for an insert that keeps a base, or replaces it" with scenarios {
   file = each("more.csv", "many.csv")
   with_large_media(() => check_all_or_nothing("insert media {file}", reads: reads))
+}
+
+// The table's ids, by its rows and by an index.
+fn stored_ids() -> List<Text> { reads.map(scan => id_set_of(scan)) }
+
+// Checks that the exit code says what became of the file's rows, both now and after a power cut.
+fn check_exit_code(file: Str, run_insert: fn(Str) -> CommandResult) {
+  arguments = "insert media {file}"
+  input = read_file(file) else panic("the machine has this file")
+  new_ids = input.lines()[1..].map(line => line.cut(',').0)
+  before = stored_ids()
+  after = before.map(ids => (ids.words().list() + new_ids).sorted().join(" "))
+
+  outcome = run_insert(arguments)
+  is_unsure = outcome.stderr.contains("The rows may be in the table")
+  for is_power_cut in [false, true] {
+    if is_power_cut { power_loss() }
+    ids = stored_ids()
+    match outcome.exit_code {
+      0 => expect ids == after
+      1 => expect ids == before
+      3 => expect ids == after or (ids == before and is_unsure)
+      else => panic("it exited with {outcome.exit_code}")
+    }
+  }
+
+  if outcome.exit_code == 1 {
+    _ = output_of(arguments)
+    expect stored_ids() == after
+  }
+}
+
+test "whichever call to the disk fails, the exit code says what became of the rows" with scenarios {
+  set_time_limit(120s)
+  (file, call_count) = each(("more.csv", 80), ("many.csv", 200))
+  call = each(0..call_count)
+  with_large_media(() => check_exit_code(file, arguments => {
+    main_host().edit_disk(disk => { disk.failing_calls = [call] })
+    outcome = run_command(arguments)
+    unmet = main_host().edit_disk(disk => replace(edit disk.failing_calls, []))
+    if call == call_count - 1 { expect not unmet.is_empty() }  // So no call was left out.
+    outcome
+  }))
+}
+
+// A rename that times out or fails may still take effect. A kill leaves no exit code to check.
+test "so it does if the disk fills up, or a call is lost or late" with scenarios {
+  file = each("more.csv", "many.csv")
+  with_large_media(() => check_exit_code(file, arguments => {
+    simulate(except: [:crash, :power_loss], () => run_command(arguments))
+  }))
 }
 
 test "whatever fails, a table is created whole or not at all" with scenarios {

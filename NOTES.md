@@ -14,9 +14,6 @@
 - **Should a table's new files take the permissions of its others?** Each indexes-N.pace gets the
   usual ones, and so does the first statistics.pace. So after `chmod 600` on a table's files, a
   large insert makes its keys readable to others again. Restricting the folder does last.
-- **May an insert that fails have kept its rows?** Today it may, if its very last sync fails or its
-  report can't be printed, so running it again adds them twice. An exit code of its own would tell
-  a script, and an id for each insert would make it safe to repeat.
 - **Should the smooth scan stay within twice the cost of a plain scan?** The spec sets no such
   bound, and the pace doesn't keep one. When matches come in bursts that are far apart, each burst
   widens the next run, which then finds nothing after its own burst. That cost 2.05 times the index
@@ -42,6 +39,7 @@
    slow it down.
 5. An insert is kept whole or not at all, and once it has succeeded, no crash loses it.
 6. A damaged file gives me an error, and never wrong rows.
+7. If an insert exits with 1 or 2, I can run it again and get each of its rows once.
 
 ## Other rules
 - `--from` and `--to` are both included, and either may be left out.
@@ -82,9 +80,12 @@
 - An indexes-N.pace that an earlier release wrote isn't tied to its table. The next insert replaces
   it, unless there's still no row after those N.
 - Earlier releases refuse a table that this one has created or inserted into, as damaged.
-- The exit code is 2 for a mistake in the command line, and 1 for any other failure. A scan that
-  fails may already have printed some rows. `scan` and `compare` end quietly with 141 if their
-  reader goes away, and `--help` exits with 101 if it can't be printed.
+- Apart from an insert's 3, the exit code is 2 for a mistake in the command line, and 1 for any
+  other failure. A scan that fails may already have printed some rows. `scan` and `compare` end
+  quietly with 141 if their reader goes away, and `--help` exits with 101 if it can't be printed.
 - An `insert` or `analyze` that has saved its change, and can't print that, says so on standard
-  error and exits with 1. An insert whose very last sync fails also exits with 1 with its rows in
-  the table, and doesn't say that they are.
+  error. The insert exits with 3, even if it had no rows, and `analyze` with 1.
+- An insert can't tell whether its rows are in if the catalog's rename fails with an I/O error. If
+  that's refused for another reason, such as a full disk, it exits with 1.
+- If catalog.pace is a link, an insert replaces the file that it leads to, which has to be inside
+  the table's folder.

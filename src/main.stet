@@ -9,6 +9,7 @@ import ./holding { Space }
 import ./output { Lines }
 import ./pages { PageSize }
 import ./report
+import ./saving
 import ./scans { Method, Query }
 import ./schema { Column, Range }
 import ./statistics
@@ -207,10 +208,20 @@ fn run(command: Command) {
 }
 
 fn main() -> u8 {
+  // No exit code invites another insert of rows that are in the table, or that may be.
+  claim result is 0 | 3 or saving.save(_, "catalog.pace", _) never returned _
+
   command = cli.read<Command>("pace") catch e { return cli.report(e) }
   cores.at_most(most_cores)
   run(command) catch e {
-    return io.report(if e is Mistake(_) | schema.BadValue(_) { 2 } else { 1 }, "pace: {e}")
+    code: u8 = match e {
+      Mistake(_) | schema.BadValue(_) => 2
+      storage.MaybeInserted(_) => 3
+      Unreported(_) if command is :insert(_, _) => 3
+      else => 1
+    }
+
+    return io.report(code, "pace: {e}")
   }
 
   0

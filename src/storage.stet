@@ -22,6 +22,7 @@ import ./entries { Place }
 import ./holding { Holding, Space }
 import ./indexing
 import ./pages { Damaged, Meter, PageSize, Stamp }
+import ./saving
 import ./schema { Column, Range }
 
 // What's chosen when a table is created.
@@ -83,6 +84,8 @@ Refusal is Shown {
     }
   }
 }
+
+const catalog_name = "catalog.pace"
 
 fn rows_path(folder: Path) -> Path { "{folder}/rows.pace" }
 fn catalog_path(folder: Path) -> Path { "{folder}/catalog.pace" }
@@ -402,19 +405,33 @@ fn remove_other_bases(folder: Path, current: Base?) {
   }
 }
 
+// An insert failed, but its catalog may have replaced the old one.
+pub data MaybeInserted { cause: io.Error }
+
+MaybeInserted is Shown {
+  fn text(self) -> LogLine {
+    "{@cause}. The rows may be in the table, so check before inserting them again."
+  }
+}
+
 pub fn Insert.commit(take self) {
   spec folder = (old @table).folder
   spec old_base = (old @table).catalog.base
   spec row_count = (old @table).catalog.row_count
 
   // The rows are durable before there's a catalog that counts them, and so is each file in turn.
-  claim before io.File.sync(file) { identical(file, old @rows_file) }
-  claim before file_changes.save_by_writer(_, durable, _) { durable and io.File.sync returned _ }
+  claim before file_changes.save_by_writer(_, durable, _) {
+    durable and any io.File.sync(file) returned _ { identical(file, old @rows_file) }
+  }
+
+  claim before saving.save(_, _, _) {
+    any io.File.sync(file) returned _ { identical(file, old @rows_file) }
+  }
 
   // The base that's in use isn't written over.
+  claim before saving.save(within, name, _) { within == folder and name == catalog_name }
   claim before file_changes.save_by_writer(path, _, _) {
-    path == catalog_path(folder)
-      or (path == base_path(folder, row_count) and old_base?.row_count != row_count)
+    path == base_path(folder, row_count) and old_base?.row_count != row_count
   }
 
   // The catalog counts the new rows. It names the base that was in use, or one that's been saved.
@@ -432,21 +449,20 @@ pub fn Insert.commit(take self) {
 
   // Only a base is ever removed, and only once a catalog that doesn't name it has been saved.
   claim before io.remove(path, _) {
-    file_changes.save_by_writer(catalog_path(folder), _, _) returned _
+    saving.save(folder, catalog_name, _) returned :saved
       and last trailer(catalog) returned _
       and any base_path(within, count) returned removed {
         path == removed and within == folder and catalog.base?.row_count != count
       }
   }
 
-  claim if succeeds {
-    file_changes.save_by_writer(catalog_path(folder), _, _) returned _
-  }
+  claim if succeeds { saving.save(folder, catalog_name, _) returned :saved }
 
   claim never uses files except [
     files.read,
     io.File.sync,
     file_changes.save_by_writer,
+    saving.save,
     Writer.add,
     Holding.make_room,
     io.remove,
@@ -455,10 +471,12 @@ pub fn Insert.commit(take self) {
   @rows_file.sync()
   has_new_base = @table.catalog.needs_new_base()
   if has_new_base { @write_base() }
-  file_changes.save_by_writer(catalog_path(@table.folder), (edit out) => {
+  outcome = saving.save(copy @table.folder, catalog_name, (edit out) => {
     if not has_new_base { @table.catalog.trees = @write_trees(false, edit out) }
     out.add(trailer(@table.catalog))
   })
+
+  if outcome is :unsettled(cause) { fail MaybeInserted { cause } }
 
   // Only now is it sure that no crash can bring back an earlier catalog. The insert has succeeded
   // even if this fails, and the next one tries again.

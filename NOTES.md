@@ -11,9 +11,6 @@
 
   Telling them apart would take a stamp for each insert, and a record in rows.pace of whose it is
   and what has been committed. That's another change of format, and old tables would be rewritten.
-- **Should a table's new files take the permissions of its others?** Each indexes-N.pace gets the
-  usual ones, and so does the first statistics.pace. So after `chmod 600` on a table's files, a
-  large insert makes its keys readable to others again. Restricting the folder does last.
 - **Should the smooth scan stay within twice the cost of a plain scan?** The spec sets no such
   bound, and the pace doesn't keep one. When matches come in bursts that are far apart, each burst
   widens the next run, which then finds nothing after its own burst. That cost 2.05 times the index
@@ -40,6 +37,7 @@
 5. An insert is kept whole or not at all, and once it has succeeded, no crash loses it.
 6. A damaged file gives me an error, and never wrong rows.
 7. If an insert exits with 1 or 2, I can run it again and get each of its rows once.
+8. No insert or analyze shows my rows or keys to someone whom the table's files kept out.
 
 ## Other rules
 - `--from` and `--to` are both included, and either may be left out.
@@ -87,5 +85,14 @@
   error. The insert exits with 3, even if it had no rows, and `analyze` with 1.
 - An insert can't tell whether its rows are in if the catalog's rename fails with an I/O error. If
   that's refused for another reason, such as a full disk, it exits with 1.
-- If catalog.pace is a link, an insert replaces the file that it leads to, which has to be inside
-  the table's folder.
+- If catalog.pace or statistics.pace is a link, the file that it leads to is replaced. That has to
+  exist, inside the table's folder.
+- An indexes-N.pace that a failed insert left isn't part of the table. So one that takes its name
+  counts as new, and gets the permissions of rows.pace.
+- A new file's permissions are those that rows.pace has when the command starts to write that file.
+- Unless root runs the command, a new or replaced file belongs to the user who ran it. The table's
+  owner then has the rights of its group, or of everyone else.
+- If a replaced file can't keep its permissions, the command exits with 1 and changes nothing. It
+  may lose a group that has the same rights as everyone else.
+- Only root can replace a read-only statistics.pace. So if rows.pace is read-only, others can
+  analyze the table once, and then have to remove that file or make it writable.

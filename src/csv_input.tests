@@ -1,8 +1,10 @@
 import sim
 import system { FakeDisk }
+import unix { FakeProcess }
 import ./holding { Space }
 
 with Fs, Disk, FileInfo, FileControl = FakeDisk.new()
+with Process = FakeProcess.new()
 
 const number = Column { name: "n", kind: :int }
 const text = Column { name: "t", kind: :text }

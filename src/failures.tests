@@ -3,6 +3,7 @@
 import io
 import sim
 import system { FakeDisk, FakeStdout }
+import unix { FakeProcess }
 import ./csv_input
 import ./holding { Space }
 import ./scans { Method, Query }
@@ -10,6 +11,7 @@ import ./schema { Column, Range }
 import ./storage { Layout }
 
 with Fs, Disk, FileInfo, FileControl = FakeDisk.new(), Stdout = FakeStdout.new()
+with Process = FakeProcess.new()
 
 const layout = Layout {
   columns: [Column { name: "id", kind: :int }, Column { name: "key", kind: :int }],
@@ -108,8 +110,8 @@ test "so they are at each change to the disk, if it fails or the power is cut" {
     failure_count += Int(not has_succeeded)
   }
 
-  // An insert can do without removing the old base, and, if the disk then works again, without
-  // giving the new catalog the old one's permissions.
+  // An insert can do without removing the old base. If the disk then works again, it also has a
+  // second try at giving the new catalog the old one's mode.
   expect failure_count == change_count - if is_power_cut { 1 } else { 2 }
 }
 

@@ -2,6 +2,7 @@
 import cli
 import cores
 import csv
+import file_changes
 import io
 import system
 import ./csv_input
@@ -189,8 +190,11 @@ fn compare(folder: Path, column: Str, search: Search, options: Compare) {
 }
 
 fn analyze(folder: Path) {
-  gathered = statistics.gather(storage.open(folder))
-  gathered.save(folder)
+  claim never uses files except [files.read, saving.save, file_changes.Writer.add]
+
+  source = storage.open(folder)
+  gathered = statistics.gather(source)
+  gathered.save(source)
   report_saved("analyzed {gathered.row_count.with_noun("row", "rows")}")
 }
 
@@ -209,7 +213,7 @@ fn run(command: Command) {
 
 fn main() -> u8 {
   // No exit code invites another insert of rows that are in the table, or that may be.
-  claim result is 0 | 3 or saving.save(_, "catalog.pace", _) never returned _
+  claim result is 0 | 3 or saving.save(_, "catalog.pace", _, _) never returned _
 
   command = cli.read<Command>("pace") catch e { return cli.report(e) }
   cores.at_most(most_cores)

@@ -4,6 +4,7 @@ import io
 import system { Disks, FakeDisk }
 import unix { FakeProcess, Metadata }
 import ./holding { Space }
+import ./saving { PermissionsRefused }
 import ./schema { Column }
 import ./statistics
 import ./storage { Layout }
@@ -23,7 +24,10 @@ fn insert(count: Int) {
   pending.commit()
 }
 
-fn analyze() { statistics.gather(storage.open("table")).save("table") }
+fn analyze() {
+  source = storage.open("table")
+  statistics.gather(source).save(source)
+}
 
 type Bits = Int where 0 <= it <= 0o777
 type Id = Int where 0 <= it <= 2  // 0 is root.
@@ -101,4 +105,101 @@ test "new files let in those whom rows.pace does, and at no time anyone else" (
 
     change += 1
   }
+}
+
+fn accesses() -> List<(Text, Access)> {
+  io.list_names("table").map(name => (name, access_of(name)))
+}
+
+fn row_count() -> Int { storage.open("table").catalog.row_count }
+
+const for_group = Access { mode: 0o660, user: 1, group: 2 }
+
+test "a user who can't give a file the group of rows.pace changes nothing" {
+  set_up(for_group)
+  set_access("catalog.pace", Access { ..for_group, group: 1 })
+  before = accesses()
+  run_as(1, 1)
+  expect insert(40) fails PermissionsRefused { .. }
+  expect analyze() fails PermissionsRefused { .. }
+  expect accesses() == before and row_count() == 40
+
+  insert(1)  // This needs no new file.
+  expect accesses() == before and row_count() == 41
+}
+
+test "whichever change to the disk fails, no file is left with other permissions" {
+  set_up(for_group)
+  change = each(0..40)
+  Fs.failing_changes = [change]
+  _ = {
+    insert(40)
+    analyze()
+    analyze()
+  } catch _ {}
+
+  if change == 39 { expect not Fs.failing_changes.is_empty() }  // So no change was left out.
+  expect accesses().all(((_, access)) => access == for_group)
+}
+
+test "a disk that ignores a change of mode is refused, unless none is needed" {
+  (mode, is_refused) = each((0o600, true), (0o755, false))
+  set_up(Access { mode, user: 0, group: 0 })
+  Fs.fixed_mode = 0o755
+  if is_refused { expect analyze() fails PermissionsRefused { .. } } else { analyze() }
+
+  expect io.exists("table/statistics.pace") != is_refused
+}
+
+test "a file that's replaced keeps its own permissions" (own: Access, umask: Bits) {
+  set_up(for_group)
+  analyze()
+  names = ["catalog.pace", "statistics.pace"]
+  for name in names { set_access(name, own) }
+  _ = Disks.umask(umask)
+  insert(40)
+  analyze()
+  expect names.all(name => access_of(name) == own)
+}
+
+test "a base that an interrupted insert left doesn't pass its permissions on" {
+  set_up(for_group)
+  io.save("table/indexes-80.pace", "left over")
+  insert(40)
+  expect access_of("indexes-80.pace") == for_group
+}
+
+test "a catalog that's a link stays one, and its file keeps its permissions" {
+  set_up(for_group)
+  io.rename("table/catalog.pace", "table/moved")
+  file_details.make_symlink("moved", "table/catalog.pace")
+  insert(1)
+  expect file_details.link_target("table/catalog.pace") == "moved".bytes
+  expect access_of("moved") == for_group and row_count() == 41
+}
+
+test "a table is created as the umask says" (umask: Bits) {
+  run_as(0, 0)
+  io.make_folders("table")
+  _ = Disks.umask(umask)
+  storage.create("table", layout)
+  expect accesses().all(((_, access)) => access.mode == (0o666 & ~umask))
+}
+
+test "a group that's no different from everyone else doesn't stop a small insert" {
+  set_up(Access { mode: 0o644, user: 1, group: 2 })
+  run_as(1, 1)
+  insert(1)
+  expect access_of("catalog.pace").mode == 0o644 and row_count() == 41
+  expect insert(40) fails PermissionsRefused { .. }
+}
+
+test "a table can be analyzed in a folder that can't be listed" {
+  set_up(for_group)
+  file_details.chown("table", 1, 2)
+  file_details.chmod("table", 0o300)
+  run_as(1, 2)
+  Fs.ignores_modes = false
+  for _ in 0..2 { analyze() }
+  expect access_of("statistics.pace") == for_group
 }

@@ -4,6 +4,7 @@
 import clock { FakeRandom }
 import random { Rng }
 import system { FakeDisk, FakeStdout, OpenFile }
+import unix { FakeProcess }
 import ./holding { Space }
 import ./pages
 import ./report
@@ -12,6 +13,7 @@ import ./schema { Column, Range }
 import ./storage { Layout, Table }
 
 with Fs, Disk, FileInfo, FileControl = FakeDisk.new(), Stdout = FakeStdout.new()
+with Process = FakeProcess.new()
 
 // Generated numbers would often give the rows and a tree the same stamp, and fool the watcher.
 with Random = FakeRandom.new()

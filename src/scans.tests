@@ -1,11 +1,13 @@
 import io
 import random
 import system { FakeDisk, FakeStdout }
+import unix { FakeProcess }
 import ./holding { Space }
 import ./schema { Column, Range }
 import ./storage { Layout, Table }
 
 with Fs, Disk, FileInfo, FileControl = FakeDisk.new(), Stdout = FakeStdout.new()
+with Process = FakeProcess.new()
 
 const key_column = Column { name: "key", kind: :int }
 const columns: List<Column> = [Column { name: "id", kind: :text }, key_column]

@@ -4,6 +4,7 @@
 import bytes { Bytes }
 import io
 import ./pages { Damaged, Meter }
+import ./saving
 import ./scans { Query }
 import ./schema { Range }
 import ./storage { Table }
@@ -49,8 +50,20 @@ pub fn gather(source: Table) -> Statistics {
   Statistics { row_count, samples }
 }
 
-pub fn Statistics.save(self, folder: Path) {
-  io.save(path_in(folder), pages.seal(0, bytes.encode(self)))
+pub fn Statistics.save(self, source: Table) {
+  claim before saving.save(_, _, permissions, _) {
+    permissions is :kept or any Table.new_file_permissions returned given { given == permissions }
+  }
+
+  permissions: saving.Permissions = if io.exists(path_in(source.folder)) {
+    :kept
+  } else {
+    source.new_file_permissions()
+  }
+
+  block = pages.seal(0, bytes.encode(self))
+  outcome = saving.save(source.folder, "statistics.pace", permissions, (edit out) => out.add(block))
+  outcome.fail_unless_saved()
 }
 
 // Returns none if the table has never been analyzed.

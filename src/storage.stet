@@ -15,6 +15,7 @@
 import bytes { Bytes }
 import cursor
 import file_changes { Writer }
+import file_details
 import io
 import ./btree { Files, Tree, Walk }
 import ./buffers
@@ -22,7 +23,7 @@ import ./entries { Place }
 import ./holding { Holding, Space }
 import ./indexing
 import ./pages { Damaged, Meter, PageSize, Stamp }
-import ./saving
+import ./saving { Permissions }
 import ./schema { Column, Range }
 
 // What's chosen when a table is created.
@@ -124,7 +125,7 @@ pub fn create(folder: Path, layout: Layout) {
 pub type Table {
   pub readonly catalog: Catalog,
   pub readonly index_files: Files,
-  folder: Path,
+  pub readonly folder: Path,
   rows_file: io.File,
 }
 
@@ -162,6 +163,17 @@ pub fn open(folder: Path) -> Table {
 pub fn Table.columns(self) -> [Column] { @catalog.layout.columns }
 pub fn Table.page_size(self) -> PageSize { @catalog.layout.page_size }
 pub fn Table.page_count(self) -> Size { @catalog.full_pages + Int(@catalog.last_page.size > 0) }
+
+// A new file has rows or keys in it, so it's for just those who can use rows.pace.
+pub fn Table.new_file_permissions(self) -> Permissions {
+  claim if succeeds {
+    any file_details.metadata_of<io.File>(file) returned rows {
+      identical(file, @rows_file) and result == :like(rows)
+    }
+  }
+
+  :like(file_details.metadata_of(@rows_file))
+}
 
 // Returns the position of this column's index, and fails if it has none.
 pub fn Table.index_of(self, column: Size) -> Size {
@@ -386,9 +398,12 @@ fn Insert.write_trees(self, has_base: Bool, edit out: Writer) -> List<Tree> {
 // Gives every entry to a new base, which nothing uses until the catalog names it.
 fn Insert.write_base(edit self) {
   var trees = List<Tree>()
-  file_changes.save_by_writer(base_path(@table.folder, @table.catalog.row_count), (edit out) => {
+  name = base_name(@table.catalog.row_count)
+  outcome = saving.save(@table.folder, name, @table.new_file_permissions(), (edit out) => {
     trees = @write_trees(true, edit out)
   })
+
+  outcome.fail_unless_saved()
 
   edit catalog = @table.catalog
   catalog.base = Base { trees, row_count: catalog.row_count, full_pages: catalog.full_pages }
@@ -420,18 +435,24 @@ pub fn Insert.commit(take self) {
   spec row_count = (old @table).catalog.row_count
 
   // The rows are durable before there's a catalog that counts them, and so is each file in turn.
-  claim before file_changes.save_by_writer(_, durable, _) {
-    durable and any io.File.sync(file) returned _ { identical(file, old @rows_file) }
-  }
-
-  claim before saving.save(_, _, _) {
+  claim before saving.save(_, _, _, _) {
     any io.File.sync(file) returned _ { identical(file, old @rows_file) }
   }
 
   // The base that's in use isn't written over.
-  claim before saving.save(within, name, _) { within == folder and name == catalog_name }
-  claim before file_changes.save_by_writer(path, _, _) {
-    path == base_path(folder, row_count) and old_base?.row_count != row_count
+  claim before saving.save(within, name, _, _) {
+    within == folder
+      and (name == catalog_name
+        or (name == base_name(row_count) and old_base?.row_count != row_count))
+  }
+
+  // The catalog keeps its permissions, and a base gets those of the rows.
+  claim before saving.save(_, name, permissions, _) {
+    if name == catalog_name {
+      permissions is :kept
+    } else {
+      any Table.new_file_permissions returned given { given == permissions }
+    }
   }
 
   // The catalog counts the new rows. It names the base that was in use, or one that's been saved.
@@ -444,24 +465,23 @@ pub fn Insert.commit(take self) {
   claim before trailer(catalog) {
     catalog.base == old_base
       or (catalog.base is some(base)
-        and file_changes.save_by_writer(base_path(folder, base.row_count), _, _) returned _)
+        and saving.save(folder, base_name(base.row_count), _, _) returned :saved)
   }
 
   // Only a base is ever removed, and only once a catalog that doesn't name it has been saved.
   claim before io.remove(path, _) {
-    saving.save(folder, catalog_name, _) returned :saved
+    saving.save(folder, catalog_name, _, _) returned :saved
       and last trailer(catalog) returned _
       and any base_path(within, count) returned removed {
         path == removed and within == folder and catalog.base?.row_count != count
       }
   }
 
-  claim if succeeds { saving.save(folder, catalog_name, _) returned :saved }
+  claim if succeeds { saving.save(folder, catalog_name, _, _) returned :saved }
 
   claim never uses files except [
     files.read,
     io.File.sync,
-    file_changes.save_by_writer,
     saving.save,
     Writer.add,
     Holding.make_room,
@@ -471,7 +491,7 @@ pub fn Insert.commit(take self) {
   @rows_file.sync()
   has_new_base = @table.catalog.needs_new_base()
   if has_new_base { @write_base() }
-  outcome = saving.save(copy @table.folder, catalog_name, (edit out) => {
+  outcome = saving.save(copy @table.folder, catalog_name, :kept, (edit out) => {
     if not has_new_base { @table.catalog.trees = @write_trees(false, edit out) }
     out.add(trailer(@table.catalog))
   })

@@ -1,6 +1,7 @@
 import clock { FakeRandom }
 import io
 import system { FakeDisk }
+import unix { FakeProcess }
 import ./entries { Entry }
 import ./holding { Space }
 import ./pages { Damaged, Meter }
@@ -8,6 +9,7 @@ import ./plain_rows
 import ./schema { Column, Range }
 
 with Fs, Disk, FileInfo, FileControl = FakeDisk.new()
+with Process = FakeProcess.new()
 
 // Generated numbers would often give two tables the same stamp.
 with Random = FakeRandom.new()

@@ -1,32 +1,7 @@
 # Notes
 
 ## Open questions about the spec
-- **Must a table be safe from files that someone has copied into its folder by hand?** Most are
-  refused, but these aren't, so rule 6 below stops short of them.
-  - A catalog that counts no full page, or an earlier catalog of the same table, is believed. The
-    rows beyond it look like an interrupted insert's, so the next insert destroys them.
-  - So is a rows.pace from a copy of the table that has since had other rows, or one that's swapped
-    between tables that earlier releases created. The table scan prints its rows and exits with 0.
-    The other scans fail only if they notice that a row isn't what the index says.
-
-  Telling them apart would take a stamp for each insert, and a record in rows.pace of whose it is
-  and what has been committed. That's another change of format, and old tables would be rewritten.
-- **Should the smooth scan stay within twice the cost of a plain scan?** The spec sets no such
-  bound, and the pace doesn't keep one. When matches come in bursts that are far apart, each burst
-  widens the next run, which then finds nothing after its own burst. That cost 2.05 times the index
-  scan with bursts of 2 to 12 rows, and 4.7 times with 2,000 to 3,000. Bursts of 33 pages in every
-  1,024 keep the runs at their longest, and cost 5.5 times. A tighter bound would need another rule
-  for the run length, so the rule is left as it is.
-- **What is a "single index lookup"?** A lookup that took only its own row would have to read that
-  page again for the page's other matches, which the spec forbids. So a lookup reads one page and
-  keeps every match on it, from the first lookup on.
-- **Does "no table page is read twice" bind the plain index scan?** It's taken to be a rule of the
-  scan that changes pace. The plain index scan is the yardstick, and reads a page again whenever
-  the index comes back to it.
-- **What is index order among equal keys?** The order in which the rows were inserted.
-- **May tuning change the costs that `compare` prints?** They're taken to be measurements, so they
-  follow the engine. Its rows, table pages and runs are what they were before the tuning. Its index
-  pages, spill pages, seeks and costs can differ.
+None.
 
 ## Rules that must always hold
 1. I get every row that matches exactly once, and no other row.
@@ -35,11 +10,20 @@
 4. Its runs grow or shrink only because of the matches that it has seen. Wrong statistics can't
    slow it down.
 5. An insert is kept whole or not at all, and once it has succeeded, no crash loses it.
-6. A damaged file gives me an error, and never wrong rows.
+6. A damaged file gives me an error, and never wrong rows. That stops short of the files copied in
+   by hand that README.md lists.
 7. If an insert exits with 1 or 2, I can run it again and get each of its rows once.
 8. No insert or analyze shows my rows or keys to someone whom the table's files kept out.
 
 ## Other rules
+- A single index lookup reads one page and keeps every match on it, from the first lookup on.
+- Only the scan that changes pace never reads a table page twice. The plain index scan is the
+  yardstick, and reads a page again whenever the index comes back to it.
+- Among equal keys, index order is the order in which the rows were inserted.
+- The costs that `compare` prints are measurements, so they follow the engine. Tuning may change
+  its index pages, spill pages, seeks and costs, but not its rows, table pages or runs.
+- The smooth scan isn't promised to stay within twice the cost of a plain scan. The rule for the run
+  length stays, and so do the ceilings in test/bursts.sh.
 - `--from` and `--to` are both included, and either may be left out.
 - Integers have 64 bits. Text is UTF-8, and compares by its bytes. There are no nulls.
 - Without `--sorted`, rows come in no promised order, and `--limit` gives any that many of them.
@@ -71,8 +55,8 @@
   1 MiB of index entries, to compare the held rows with. Every scan takes a few pages for each core
   too, which comes to 60 to 230 MB with the largest pages.
 - Rows, indexes or a catalog from another table count as damaged, once a page is read that doesn't
-  belong with the catalog. The first open question has the exceptions. Another table's statistics
-  are believed.
+  belong with the catalog. Beyond that, a table needn't be safe from files that are copied into its
+  folder by hand, and the format isn't to change for them.
 - An insert fails, and changes nothing, if the catalog counts pages in rows.pace and none of them
   belongs with it. One sound page is enough for it to go on.
 - An indexes-N.pace that an earlier release wrote isn't tied to its table. The next insert replaces

@@ -5,8 +5,9 @@ None.
 
 ## Rules that must always hold
 1. I get every row that matches exactly once, and no other row.
-2. If I ask for sorted output, I get it in index order, however little memory I allow.
-3. The scan that changes pace never reads a table page twice.
+2. If I ask for sorted output, I get it in index order, or in exactly the reverse with
+   `--descending`, however little memory I allow.
+3. The scan that changes pace never reads a table page twice, whatever the options.
 4. Its runs grow or shrink only because of the matches that it has seen. Wrong statistics can't
    slow it down.
 5. An insert is kept whole or not at all, and once it has succeeded, no crash loses it.
@@ -14,6 +15,10 @@ None.
    by hand that README.md lists.
 7. If an insert exits with 1 or 2, I can run it again and get each of its rows once.
 8. No insert or analyze shows my rows or keys to someone whom the table's files kept out.
+9. If I page to the end of a list, I get each matching row that was there when I began exactly once,
+   in order, whatever is inserted meanwhile.
+10. A bookmark never moves past a matching row that wasn't printed, even if the scan fails or is
+    killed.
 
 ## Other rules
 - A single index lookup reads one page and keeps every match on it, from the first lookup on.
@@ -27,7 +32,30 @@ None.
 - `--from` and `--to` are both included, and either may be left out.
 - Integers have 64 bits. Text is UTF-8, and compares by its bytes. There are no nulls.
 - Without `--sorted`, rows come in no promised order, and `--limit` gives any that many of them.
+- `--descending` and `--bookmark` imply `--sorted`. In either direction `--from` is the least value,
+  and `--limit` counts from the top of the list.
+- A row matches if it's in the range and passes every `--where`, and `--limit` counts only those.
+- A condition's operator is the longest that fits at its first `=`, `!`, `<` or `>`, and all the
+  rest is the value, untrimmed. So a column with one of those in its name can't have a condition.
+  An unknown column, a missing operator or a bad value exits with 2, and prints nothing.
+- A row in the range that fails a condition still counts as a match for the run length, and in
+  `--runs`. One that isn't after the bookmark doesn't. A condition that every row passes changes no
+  run.
 - With `--sorted` and `--limit`, only the rows within the limit count as matches for the run length.
+  That reaches further along the index as rows fail, by the rule in README.md.
+- A bookmark is a place in the order, and never expires. The range, conditions, limit, memory and
+  method may change between screens. A row that's inserted meanwhile appears if it's after the mark.
+- A bookmark's file that's missing or has no bytes starts the list at its top. A mark may have a
+  line end or none. Anything else is damaged, even a blank line.
+- A mark that's damaged, or from another table, column or direction, exits with 1, prints nothing,
+  and names its file.
+- `scan` replaces the mark once all its output is written, unless it printed no row. If it can't, it
+  exits with 1 and the file stays as it was. Once the new mark is in place it exits with 0, even if
+  the folder's sync fails. `compare` never writes a mark.
+- Scans that share a bookmark's file don't wait for each other, so they may print the same screen.
+- With `--limit 20`, on the demo's 2,000,000 media and 1,000,000 places, the smooth scan costs at
+  most 1,000 for any screen without conditions, 4,000 for the newest photos in album 8, and three
+  times the table scan if no row passes.
 - A run stops short at pages that have been read. If it's dense, the run length grows to twice the
   pages that it did read, or else stays as it is.
 - If `--limit` ends the scan inside a run, `--runs` shows the pages that were read by then, and the
@@ -41,7 +69,7 @@ None.
 - Inserts into one table wait for each other. Scans never wait, and see the table as it was when
   they began.
 - Statistics only change on `analyze`. If they're damaged, `compare` fails until the next one.
-  Their guess only goes by the first 256 bytes of a key.
+  Their guess only goes by the range, and by the first 256 bytes of a key.
 - In `compare`, a read or write is a seek unless it starts where the last one in that file ended.
   Each spill counts as a file of its own, and its pages count once when they're written and once
   when they're read. Opening the table is free.

@@ -5,13 +5,16 @@
 import file_changes { Writer }
 import io
 import ./buffers { Buffer }
-import ./entries { Entry, Place, Stored }
+import ./entries { Direction, Entry, Place, Stored }
 import ./keys
 import ./pages { Head, Meter, PageSize, Stamp }
 import ./schema { Range }
 
 // Fewer and larger writes are much cheaper for the system.
 const write_size = 256 << 10
+
+// Each step back to an earlier leaf is a seek, so a long walk takes up to this much at a step.
+const backward_read_size = 256 << 10
 
 // A tree with no entries has no levels.
 pub data Tree {
@@ -104,7 +107,18 @@ pub fn Builder.finish(take self) -> (Tree, Writer) {
   (Tree { levels, root: level[0].place.page, leaves_end, stamp: @stamp }, take @out)
 }
 
-// The entries of one tree whose keys are in a range. A leaf is only read once it's needed.
+// A node of a tree. A leaf's height is 0.
+data Branch { page: Size, height: Size }
+
+// A leaf that's been read before its turn, and its entries in the walk's order.
+data Leaf { node: List<u8>, stored: List<Stored> }
+
+// What a descending walk has yet to visit. A leaf doesn't say where the one before it starts, so
+// that has to come from the nodes above. In both lists, the last is the next.
+type Trail { unread: List<Branch> = [], waiting: List<Leaf> = [], leaves_per_read: Size = 1 }
+
+// The entries of one tree whose keys are in a range. An ascending walk only reads a leaf once it's
+// needed.
 type Leaves {
   page_size: PageSize,
   stamp: Stamp,
@@ -115,6 +129,7 @@ type Leaves {
   node: List<u8> = [],
   stored: List<Stored> = [],  // the node's entries
   at: Size = 0,               // the next of those
+  trail: Trail = Trail {},
 }
 
 // A node's keys never fall. The builder was given them in that order.
@@ -122,6 +137,14 @@ spec fn are_sorted(stored: [Stored], node: [u8]) -> Bool {
   (every entry in stored { entry.key_start <= entry.key_end <= node.size })
     and every j in 0..stored.size {
       every i in 0..j { not key_of(stored[j], node).less(key_of(stored[i], node)) }
+    }
+}
+
+// A descending walk has turned its leaf's entries around.
+spec fn are_reversed(stored: [Stored], node: [u8]) -> Bool {
+  (every entry in stored { entry.key_start <= entry.key_end <= node.size })
+    and every j in 0..stored.size {
+      every i in 0..j { not key_of(stored[i], node).less(key_of(stored[j], node)) }
     }
 }
 
@@ -151,15 +174,22 @@ fn range_end(stored: [Stored], node: [u8], range: Range) -> Size {
   stored.partition_point(entry => not range.ends_before(entry.key_in(node)))
 }
 
-// Descends to the first leaf that can have a key in the range.
+// Goes down to the first leaf that can have a key in the range. A descending walk does that later,
+// as it follows its trail.
 fn Tree.leaves(
   self,
   file: io.File,
   page_size: PageSize,
   range: Range,
+  direction: Direction,
   edit meter: Meter,
 ) -> Leaves {
   var leaves = Leaves { page_size, stamp: @stamp, range, next_page: @root, leaves_end: @leaves_end }
+  if direction is :descending and @levels > 0 {
+    leaves.trail.unread.push(Branch { page: @root, height: Int(@levels) - 1 })
+    return leaves
+  }
+
   for _ in 1..@levels {
     leaves.read_node(file, edit meter)
     child = leaves.stored.get(leaves.at) else {
@@ -193,7 +223,7 @@ fn Leaves.read_node(edit self, file: io.File, edit meter: Meter) {
 }
 
 // Returns false if there are no entries left.
-fn Leaves.fill(edit self, file: io.File, edit meter: Meter) -> Bool {
+fn Leaves.fill_forward(edit self, file: io.File, edit meter: Meter) -> Bool {
   claim if succeeds {
     result == @has_next() and (result or @next_page >= @leaves_end)
   }
@@ -228,6 +258,60 @@ fn Leaves.cut_to_range(edit self) {
   @stored.truncate(end)
 }
 
+// Does the same as `fill_forward`, from the end of the range to its start.
+fn Leaves.fill_backward(edit self, file: io.File, edit meter: Meter) -> Bool {
+  claim if succeeds {
+    result == @has_next() and (result or (@trail.unread.is_empty() and @trail.waiting.is_empty()))
+  }
+
+  while @at >= @stored.size {
+    if @trail.waiting.pop() is some(leaf) {
+      (@node, @stored, @at) = (leaf.node, leaf.stored, 0)
+      continue
+    }
+
+    next = @trail.unread.last() else return false
+    if next.height > 0 { @open_branch(file, edit meter) } else { @read_back(file, edit meter) }
+    @stored.clear()
+  }
+
+  true
+}
+
+// Replaces the trail's next node with those of its children that can have a key in the range.
+fn Leaves.open_branch(edit self, file: io.File, edit meter: Meter) {
+  branch = @trail.unread.remove(@trail.unread.size - 1)
+  @next_page = branch.page
+  @read_node(file, edit meter)
+
+  // The first child that ends beyond the range may still start inside it.
+  for at in @at..min(range_end(@stored, @node, @range) + 1, @stored.size) {
+    @trail.unread.push(Branch { page: @stored[at].place.page, height: branch.height - 1 })
+  }
+}
+
+// Reads the trail's next leaves in the file's order, and twice as many each time.
+fn Leaves.read_back(edit self, file: io.File, edit meter: Meter) {
+  count = @trail.unread.last_items(@trail.leaves_per_read).count(branch => branch.height == 0)
+  for leaf in @trail.unread.split_off(@trail.unread.size - count) {
+    @next_page = leaf.page
+    @read_node(file, edit meter)
+    @cut_to_range()
+    if @has_next() {
+      @trail.waiting.push(Leaf { node: @node.take(), stored: @stored[@at..].reversed() })
+    }
+  }
+
+  @trail.leaves_per_read = min(2 * @trail.leaves_per_read, backward_read_size.ceil_div(@page_size))
+}
+
+fn Leaves.fill(edit self, direction: Direction, file: io.File, edit meter: Meter) -> Bool {
+  match direction {
+    :ascending => @fill_forward(file, edit meter)
+    :descending => @fill_backward(file, edit meter)
+  }
+}
+
 inline fn Leaves.has_next(self) -> Bool { @at < @stored.size }
 inline fn Leaves.next_key(self) -> [u8] { @stored[@at].key_in(@node) }
 
@@ -243,8 +327,10 @@ inline fn Leaves.first_waiting(self, waits: fn([u8]) -> Bool) -> Size {
 // older one.
 pub data Files { older: io.File?, newer: io.File }
 
-// Goes through the entries whose keys are in a range, in index order. The two trees take turns.
+// Goes through the entries whose keys are in a range, in index order or its reverse. The two trees
+// take turns.
 pub type Walk {
+  direction: Direction,
   older: Leaves,
   newer: Leaves,
   is_newer_turn: Bool = false,
@@ -258,10 +344,12 @@ pub fn Walk.new(
   page_size: PageSize,
   range: Range,
   edit meter: Meter,
+  direction: Direction = :ascending,
 ) -> Walk {
   Walk {
-    older: older.leaves(files.of_older(), page_size, range, edit meter),
-    newer: newer.leaves(files.newer, page_size, range, edit meter),
+    direction,
+    older: older.leaves(files.of_older(), page_size, range, direction, edit meter),
+    newer: newer.leaves(files.newer, page_size, range, direction, edit meter),
   }
 }
 
@@ -274,8 +362,8 @@ fn Files.of_older(self) -> read io.File {
 fn Walk.fill(edit self, files: Files, edit meter: Meter) -> Bool {
   if (if @is_newer_turn { @newer.at } else { @older.at }) < @turn_end { return true }
   @turn_end = 0
-  has_older = @older.fill(files.of_older(), edit meter)
-  has_newer = @newer.fill(files.newer, edit meter)
+  has_older = @older.fill(@direction, files.of_older(), edit meter)
+  has_newer = @newer.fill(@direction, files.newer, edit meter)
   if not has_older and not has_newer { return false }
   @start_turn()
   true
@@ -285,18 +373,44 @@ spec fn Leaves.key_at(self, at: Int) -> [u8] {
   if @stored.get(at) is some(entry) { key_of(entry, @node) } else { [] }
 }
 
+inline fn Walk.is_newer_first(self, newer_key: [u8], older_key: [u8]) -> Bool {
+  keys.is_less(newer_key, older_key) == (@direction is :ascending)
+}
+
 // Chooses the tree whose next entry comes first, and how many of its entries can go.
 fn Walk.start_turn(edit self) {
   proved require @older.has_next() or @newer.has_next()
   claim identical(@older, old @older) and identical(@newer, old @newer)
 
   // No entry goes ahead of the other tree's next one. Of equal keys, the older tree's go first.
-  claim if @is_newer_turn and @older.has_next() and are_sorted(@newer.stored, @newer.node) {
+  spec goes_up = (old @direction) is :ascending
+  claim if goes_up
+      and @is_newer_turn
+      and @older.has_next()
+      and are_sorted(@newer.stored, @newer.node) {
     every at in @newer.at..@turn_end { @newer.key_at(at).less(@older.key_at(@older.at)) }
   }
 
-  claim if not @is_newer_turn and @newer.has_next() and are_sorted(@older.stored, @older.node) {
+  claim if goes_up
+      and not @is_newer_turn
+      and @newer.has_next()
+      and are_sorted(@older.stored, @older.node) {
     every at in @older.at..@turn_end { not @newer.key_at(@newer.at).less(@older.key_at(at)) }
+  }
+
+  // Going down, the greater key goes first, and of equal keys the newer tree's.
+  claim if not goes_up
+      and @is_newer_turn
+      and @older.has_next()
+      and are_reversed(@newer.stored, @newer.node) {
+    every at in @newer.at..@turn_end { not @newer.key_at(at).less(@older.key_at(@older.at)) }
+  }
+
+  claim if not goes_up
+      and not @is_newer_turn
+      and @newer.has_next()
+      and are_reversed(@older.stored, @older.node) {
+    every at in @older.at..@turn_end { @newer.key_at(@newer.at).less(@older.key_at(at)) }
   }
 
   // The turn isn't empty.
@@ -304,11 +418,11 @@ fn Walk.start_turn(edit self) {
 
   (has_older, has_newer) = (@older.has_next(), @newer.has_next())
   @is_newer_turn =
-    not has_older or (has_newer and keys.is_less(@newer.next_key(), @older.next_key()))
+    not has_older or (has_newer and @is_newer_first(@newer.next_key(), @older.next_key()))
   @turn_end = if @is_newer_turn {
-    @newer.first_waiting(key => has_older and not keys.is_less(key, @older.next_key()))
+    @newer.first_waiting(key => has_older and not @is_newer_first(key, @older.next_key()))
   } else {
-    @older.first_waiting(key => has_newer and keys.is_less(@newer.next_key(), key))
+    @older.first_waiting(key => has_newer and @is_newer_first(@newer.next_key(), key))
   }
 }
 

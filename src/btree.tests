@@ -1,6 +1,6 @@
 import io
 import system { FakeDisk }
-import ./entries { Entry, Place }
+import ./entries { Direction, Entry, Place }
 import ./pages { Meter }
 import ./schema { Range }
 
@@ -29,9 +29,15 @@ fn save_index(all_keys: [List<u8>], older_count: Size) -> (Tree, Tree, List<Entr
   (save_tree("older", all[..older_count]), save_tree("newer", all[older_count..]), all.sorted())
 }
 
-fn entries_in(older: Tree, newer: Tree, range: Range, edit meter: Meter) -> List<Entry> {
+fn entries_in(
+  older: Tree,
+  newer: Tree,
+  range: Range,
+  edit meter: Meter,
+  direction: Direction = :ascending,
+) -> List<Entry> {
   files = Files { older: io.open("older"), newer: io.open("newer") }
-  var walk = Walk(older, newer, files, 64, range, edit meter), found = List<Entry>()
+  var walk = Walk(older, newer, files, 64, range, edit meter, direction), found = List<Entry>()
 
   // This takes every fifth entry by `next`, and the others as it passes them.
   while walk.next(files, edit meter) is some(entry) {
@@ -57,7 +63,9 @@ test "a walk finds just the entries in its range" (
   (older, newer, all) = save_index(all_keys, older_count % (all_keys.size + 1))
   range = Range { from: from.map(digit => [u8(digit)]), to: to.map(digit => [u8(digit)]) }
   var meter = Meter {}
-  expect entries_in(older, newer, range, edit meter) == all.filter(entry => range.has(entry.key))
+  expected = all.filter(entry => range.has(entry.key))
+  expect entries_in(older, newer, range, edit meter) == expected
+  expect entries_in(older, newer, range, edit meter, :descending) == expected.reversed()
 }
 
 test "equal keys are all found, across many leaves" {
@@ -67,4 +75,14 @@ test "equal keys are all found, across many leaves" {
   found = entries_in(tree, empty, Range { from: [key], to: [key] }, edit meter)
   expect found == all.filter(entry => entry.key == [key])
   expect tree.levels == 3 and meter.seeks <= 3 and meter.pages <= 13
+}
+
+test "a descending walk reads each node once, and a node's leaves with one seek" {
+  (tree, empty, all) = save_index(List.filled_by(1000, at => [u8(at % 10)]), 1000)
+  var meter = Meter {}
+  expect entries_in(tree, empty, Range {}, edit meter, :descending) == all.reversed()
+
+  // It takes three more seeks to work up from reading one leaf at a time.
+  node_count = tree.root + 1
+  expect meter.pages == node_count and meter.seeks <= 2 * (node_count - tree.leaves_end) + 3
 }

@@ -30,6 +30,9 @@ pub inline fn Entry.is_before(self, key: [u8], place: Place) -> Bool {
   }
 }
 
+// Which way a list goes through index order.
+pub type Direction = ascending | descending
+
 // A place as one number, in the same order. A page has fewer rows than bytes.
 pub inline fn Place.address(self, page_size: PageSize) -> u64 { u64(@page * page_size + @slot) }
 

@@ -158,7 +158,7 @@ pub fn follow_index(edit scan: Scan) {
   claim never uses files except [Scan.read_pages, pages.read_block, holding.Holding.release]
 
   // It follows the index of the query's column, over the query's range.
-  claim before Table.walk(_, column, range, _) {
+  claim before Table.walk(_, column, range, _, _) {
     column == (old scan.sieve).query.column and range == (old scan.sieve).query.range
   }
 

@@ -19,7 +19,7 @@ import file_details
 import io
 import ./btree { Files, Tree, Walk }
 import ./buffers
-import ./entries { Place }
+import ./entries { Direction, Place }
 import ./holding { Holding, Space }
 import ./indexing
 import ./pages { Damaged, Meter, PageSize, Stamp }
@@ -185,9 +185,16 @@ fn Table.base_tree(self, index: Size) -> Tree {
 }
 
 // Starts a walk through this column's index.
-pub fn Table.walk(self, column: Size, range: Range, edit meter: Meter) -> Walk {
+pub fn Table.walk(
+  self,
+  column: Size,
+  range: Range,
+  edit meter: Meter,
+  direction: Direction = :ascending,
+) -> Walk {
   index = @index_of(column)
-  Walk(@base_tree(index), @catalog.trees[index], @index_files, @page_size(), range, edit meter)
+  (older, newer) = (@base_tree(index), @catalog.trees[index])
+  Walk(older, newer, @index_files, @page_size(), range, edit meter, direction)
 }
 
 pub fn damaged_rows(page: Size) -> Damaged { Damaged { what: "the rows of page {page}" } }

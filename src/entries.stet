@@ -9,6 +9,9 @@ import ./pages { PageSize }
 pub data Place { page: Size, slot: Size }
 pub data Entry { key: List<u8>, place: Place }
 
+// Which way a list goes through index order.
+pub type Direction = ascending | descending
+
 Place is Ordered
 Entry is Ordered
 
@@ -16,22 +19,22 @@ pub spec fn Place.precedes(self, other: Place) -> Bool {
   @page < other.page or (@page == other.page and @slot < other.slot)
 }
 
-pub spec fn Entry.precedes(self, key: [u8], place: Place) -> Bool {
-  @key.less(key) or (@key == key and @place.precedes(place))
-}
-
-pub inline fn Entry.is_before(self, key: [u8], place: Place) -> Bool {
-  claim result == @precedes(key, place)
-
-  match keys.compare(@key, key) {
-    :less => true
-    :equal => @place < place
-    :greater => false
+pub spec fn Entry.precedes(self, key: [u8], place: Place, direction: Direction) -> Bool {
+  match direction {
+    :ascending => @key.less(key) or (@key == key and @place.precedes(place))
+    :descending => key.less(@key) or (@key == key and place.precedes(@place))
   }
 }
 
-// Which way a list goes through index order.
-pub type Direction = ascending | descending
+pub inline fn Entry.is_before(self, key: [u8], place: Place, direction: Direction) -> Bool {
+  claim result == @precedes(key, place, direction)
+
+  match keys.compare(@key, key) {
+    :less => direction is :ascending
+    :equal => if direction is :ascending { @place < place } else { place < @place }
+    :greater => direction is :descending
+  }
+}
 
 // A place as one number, in the same order. A page has fewer rows than bytes.
 pub inline fn Place.address(self, page_size: PageSize) -> u64 { u64(@page * page_size + @slot) }

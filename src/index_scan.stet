@@ -77,7 +77,7 @@ fn Lookups.fetch(self, source: Table, column: Size, output: Output) -> Lines {
 
 pub fn run(source: Table, query: Query, piece_bytes: Size, output: Output) -> Work {
   var work = Work {}
-  walk = source.walk(query.column, query.range, edit work.index_reads)
+  walk = query.walk(source, edit work.index_reads)
   (_, done) = streaming.fold(
     Progress { walk, work },
     (edit progress) => progress.next(source, query.limit, piece_bytes),

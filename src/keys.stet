@@ -44,6 +44,21 @@ pub inline fn compare(a: [u8], b: [u8]) -> Order {
 
 pub inline fn is_less(a: [u8], b: [u8]) -> Bool { compare(a, b) is :less }
 
+// Each eight bytes of a key take nine when it's reversed, and so does an empty key.
+pub inline fn reversed_size(key: [u8]) -> Size { 9 * max(key.size.ceil_div(8), 1) }
+
+// Writes bytes that compare the other way round from the key. Flipping its bits isn't enough, since
+// "a" would still come before "ab". So each word is followed by how much of the key was left.
+pub inline fn store_reversed(edit out: [u8], key: [u8]) {
+  require out.size == reversed_size(key)
+
+  for word in 0..out.size / 9 {
+    rest = key[8 * word..]
+    out.store_be64(9 * word, ~word_of(rest))
+    out[9 * word + 8] = ~u8(min(rest.size, 9))
+  }
+}
+
 test "keys compare as their bytes do" (start: List<u8>, a: List<u8>, b: List<u8>) {
   (first, second) = (start + a, start + b)
   expect is_less(first, second) == first.less(second)
@@ -59,6 +74,26 @@ test "keys of one size differ at any byte" {
       greater[at] = 6
       expect compare(key, greater) is :less and compare(greater, key) is :greater
       expect compare(key, key) is :equal
+    }
+  }
+}
+
+fn reversed(key: [u8]) -> List<u8> {
+  var out = List.filled(reversed_size(key), u8(0))
+  store_reversed(edit out, key)
+  out
+}
+
+test "reversed keys compare the other way round" (start: List<u8>, a: List<u8>, b: List<u8>) {
+  (first, second) = (start + a, start + b)
+  expect compare(reversed(first), reversed(second)) == compare(second, first)
+}
+
+test "so they do if one only adds to the other, with the least or the greatest byte" {
+  byte = u8(each(0, 255))
+  for size in 0..26 {
+    for longer in size + 1..27 {
+      expect is_less(reversed(List.filled(longer, byte)), reversed(List.filled(size, byte)))
     }
   }
 }

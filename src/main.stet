@@ -46,9 +46,12 @@ data Search {
   from: Text?,                    // the least value that matches
   to: Text?,                      // the greatest value that matches
   sorted: Bool,                   // return the rows in the column's order
+  descending: Bool,               // return them in the reverse of that order
   limit: Size?,                   // stop after this many rows
   memory: Size = default_memory,  // the bytes for held rows, beyond which they spill to $TMPDIR
 }
+
+fn Search.is_sorted(self) -> Bool { @sorted or @descending }
 
 data Scan {
   method: Method = :smooth,  // how to find the rows
@@ -135,13 +138,19 @@ fn query_of(source: Table, name: Str, search: Search) -> Query {
     to: search.to.map(text => source.columns()[column].cell_of(text)),
   }
 
-  Query { column, range, is_sorted: search.sorted, limit: search.limit }
+  Query {
+    column,
+    range,
+    is_sorted: search.is_sorted(),
+    limit: search.limit,
+    direction: if search.descending { :descending } else { :ascending },
+  }
 }
 
 // Also keeps a sort with very little memory on one core. Its pieces are too small to gain from
 // more, and each core has a heap of its own.
 fn make_space(search: Search) -> Space {
-  if not search.sorted {
+  if not search.is_sorted() {
     return Space { memory: search.memory, spill_folder: io.temp_folder() }
   }
 

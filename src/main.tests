@@ -88,6 +88,18 @@ test "sorted rows are in order of their keys, and then of their inserts" with sc
   })
 }
 
+test "descending rows are in just the reverse order, and a limit counts from the top"
+    with scenarios {
+  scan = "scan media --method {each(scans.Method.all).name}"
+  with_media(() => {
+    expect ids_of("{scan} year --descending") == "3 6 1 4 2 5"
+    expect ids_of("{scan} year --descending --sorted --memory 0") == "3 6 1 4 2 5"
+    expect ids_of("{scan} year --descending --from 2019 --to 2021 --limit 3") == "6 1 4"
+    expect ids_of("{scan} year --descending --from 2021 --to 2019") == ""
+    expect ids_of("{scan} title --descending --limit 2") == "5 3"
+  })
+}
+
 test "compare prints each method's pages and cost" with scenarios {
   with_media(() => {
     expect output_of("compare media year --from 2019 --runs") == """

@@ -1,8 +1,9 @@
 // Picks out the rows on one page that a scan wants.
 import ./buffers
-import ./entries { Entry, Place }
+import ./entries { Direction, Entry, Place }
 import ./keys
 import ./pages { Damaged }
+import ./scans { Query }
 import ./schema { Column, Finder, Range }
 import ./storage
 
@@ -33,20 +34,28 @@ fn window_of(range: Range) -> Window {
   Window { low, width: max(high, low) - low }
 }
 
-// A row matches if its key is in the range, unless it comes after `last_wanted` in index order.
+// A row matches if its key is in the range, unless it comes after `last_wanted` in the list.
 pub type Matcher {
   pub readonly finder: Finder,
   pub readonly range: Range,
+  pub readonly direction: Direction,
   pub readonly last_wanted: Entry?,
   window: Window,
 }
   claim @window.frames(@range)
 
-pub fn Matcher.new(columns: [Column], column: Size, range: Range, last_wanted: Entry?) -> Matcher {
-  claim result.finder == Finder(columns, column)
-  claim result.range == range and result.last_wanted == last_wanted
+pub fn Matcher.new(columns: [Column], query: Query, last_wanted: Entry?) -> Matcher {
+  claim result.finder == Finder(columns, query.column)
+  claim result.range == query.range and result.last_wanted == last_wanted
+  claim result.direction == query.direction
 
-  Matcher { finder: Finder(columns, column), range, last_wanted, window: window_of(range) }
+  Matcher {
+    finder: Finder(columns, query.column),
+    range: query.range,
+    direction: query.direction,
+    last_wanted,
+    window: window_of(query.range),
+  }
 }
 
 // One of a page's rows, which is the bytes `start..end` of its contents.
@@ -78,7 +87,7 @@ pub spec fn Matcher.key_of(self, contents: [u8], slot: Int) -> [u8]? {
 pub spec fn Matcher.wants(self, page: Size, contents: [u8], slot: Size) -> Bool {
   @key_of(contents, slot) is some(key)
     and @range.includes(key)
-    and not (@last_wanted is some(last) and last.precedes(key, Place { page, slot }))
+    and not (@last_wanted is some(last) and last.precedes(key, Place { page, slot }, @direction))
 }
 
 // Each is a row of the page, and comes after the one before it.
@@ -137,10 +146,11 @@ fn damaged_row(page: Size) -> Damaged { Damaged { what: "a row of page {page}" }
 // A key's first eight bytes settle whether it's in the range, except at the ends.
 inline fn Matcher.confirms(self, key: [u8], place: Place) -> Bool {
   claim result
-    == (@range.includes(key) and not (@last_wanted is some(last) and last.precedes(key, place)))
+    == (@range.includes(key)
+      and not (@last_wanted is some(last) and last.precedes(key, place, @direction)))
 
   (0 < keys.word_of(key) -% @window.low < @window.width or @range.has(key))
-    and not (@last_wanted is some(last) and last.is_before(key, place))
+    and not (@last_wanted is some(last) and last.is_before(key, place, @direction))
 }
 
 // Replaces `matches` with the page's rows that match.

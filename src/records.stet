@@ -1,20 +1,57 @@
 // Held rows, one after another in a list of bytes, and how to put them in index order.
 //
-// A record is a row's address, the record's size, the key's size, the key and the row.
+// A record is a row's address, the record's size, the key's size, the key and the row. A
+// descending list's records have their keys and addresses reversed, so all are sorted in one way.
 import ./buffers { Buffer }
+import ./entries { Direction }
 import ./keys
 
 const header_size = 16
+const last_address: u64 = 1 << 56  // No file is larger.
+
+inline fn store_header(edit out: [u8], address: u64, size: Size, key_size: Size) {
+  out.store_le64(0, address)
+  out.store_le32(8, u32(size))
+  out.store_le32(12, u32(key_size))
+}
 
 pub inline fn add(edit records: Buffer, key: [u8], address: u64, row: [u8]) {
   size = header_size + key.size + row.size
   records.add_with(size, (edit out) => {
-    out.store_le64(0, address)
-    out.store_le32(8, u32(size))
-    out.store_le32(12, u32(key.size))
+    store_header(edit out, address, size, key.size)
     key_end = buffers.store(edit out, header_size, key)
     if row.is_empty() { key_end } else { buffers.store(edit out, key_end, row) }
   })
+}
+
+// Adds a row's record for a list that goes in this direction.
+pub inline fn add_for(
+  direction: Direction,
+  edit records: Buffer,
+  key: [u8],
+  address: u64,
+  row: [u8],
+) {
+  claim if direction is :ascending { add(_, key, address, row) called }
+
+  match direction {
+    :ascending => add(edit records, key, address, row)
+    :descending => add_reversed(edit records, key, address_for(direction, address), row)
+  }
+}
+
+fn add_reversed(edit records: Buffer, key: [u8], address: u64, row: [u8]) {
+  key_end = header_size + keys.reversed_size(key)
+  records.add_with(key_end + row.size, (edit out) => {
+    store_header(edit out, address, key_end + row.size, key_end - header_size)
+    keys.store_reversed(edit out[header_size..key_end], key)
+    buffers.store(edit out, key_end, row)
+  })
+}
+
+// Turns a row's address into its record's, or back again.
+pub inline fn address_for(direction: Direction, address: u64) -> u64 {
+  if direction is :ascending { address } else { last_address - address }
 }
 
 pub inline fn address_at(records: [u8], at: Size) -> u64 { records.load_le64(at) }

@@ -1,5 +1,6 @@
 // Some entries in order, to check that the rows about to be printed are the ones that are due.
 import ./buffers { Buffer }
+import ./entries { Direction }
 import ./records
 
 // Each entry is kept as a record with no row, so two rosters are compared by their bytes.
@@ -8,8 +9,8 @@ pub type Roster { entries: Buffer = Buffer(), pub readonly count: Size = 0 }
 pub fn Roster.new() -> Roster { Roster {} }
 pub inline fn Roster.bytes(self) -> [u8] { @entries.contents() }
 
-pub inline fn Roster.add(edit self, key: [u8], address: u64) {
-  records.add(edit @entries, key, address, [])
+pub inline fn Roster.add(edit self, key: [u8], address: u64, direction: Direction = :ascending) {
+  records.add_for(direction, edit @entries, key, address, [])
   @count += 1
 }
 

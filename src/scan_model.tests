@@ -177,6 +177,11 @@ fn check_searches(rows: [Row], names: [Names], edit rng: Rng) {
         == expected.first_items(limit)
       expect printed(method, source, search.query(false, none), space).sorted() == expected.sorted()
 
+      descending = Query { ..search.query(true, none), direction: :descending }
+      expect printed(method, source, descending, space) == expected.reversed()
+      expect printed(method, source, Query { ..descending, limit }, space)
+        == expected.reversed().first_items(limit)
+
       some_lines = printed(method, source, search.query(false, limit), space)
       expect some_lines.size == Set.of(some_lines).size == min(limit, expected.size)
       expect Set.of(expected).has_all(Set.of(some_lines))

@@ -1,6 +1,7 @@
 // The ways to find the rows whose cell in one column is in a range.
+import ./btree { Walk }
 import ./buffers { Buffer }
-import ./entries { Entry, Place }
+import ./entries { Direction, Entry, Place }
 import ./holding { Holding, Space }
 import ./index_scan
 import ./output { Lines, Output }
@@ -18,7 +19,18 @@ const pieces_between_spills = 8
 
 pub type Method = smooth | index | table
 
-pub data Query { column: Size, range: Range, is_sorted: Bool = false, limit: Size? = none }
+pub data Query {
+  column: Size,
+  range: Range,
+  is_sorted: Bool = false,
+  limit: Size? = none,
+  direction: Direction = :ascending,
+}
+
+// Starts a walk through the list's entries.
+pub fn Query.walk(self, source: Table, edit meter: Meter) -> Walk {
+  source.walk(@column, @range, edit meter, @direction)
+}
 
 // What a scan has done.
 pub data Work {
@@ -98,9 +110,10 @@ pub fn Scan.release_due(edit self, until: Entry?, due: Roster) {
   claim if succeeds { Roster.finish returned _ }
 
   (output, columns, page_size) = (@sieve.output, @source.columns(), @source.page_size())
+  direction = @sieve.query.direction
   bound = until.map(entry => {
     var record = Buffer()
-    records.add(edit record, entry.key, entry.place.address(page_size), [])
+    records.add_for(direction, edit record, entry.key, entry.place.address(page_size), [])
     record.into_list()
   })
 
@@ -126,7 +139,7 @@ pub fn Scan.release_due(edit self, until: Entry?, due: Roster) {
 
     due.finish(done)
   } catch roster.Mismatch(mismatch) {
-    fail stray(Place.at(mismatch.address, page_size))
+    fail stray(Place.at(records.address_for(direction, mismatch.address), page_size))
   }
 
   @work.rows += due.count

@@ -88,6 +88,11 @@ fn check_every_method(keys: [Int], from: Int?, to: Int?, memory: Size) {
     expect scanned(method, source, query_of(from, to), memory).0.sorted() == expected.sorted()
   }
 
+  descending = Query { ..query_of(from, to, is_sorted: true), direction: :descending }
+  (ids, backward) = scanned(:smooth, source, descending, memory)
+  expect ids == expected.reversed()
+  expect backward.strides == expected_strides(ids, source.page_count())
+
   // The pace is told the truth about each run, so its bound on wasted pages holds for the scan.
   matching_pages = Set.of(expected.map(id => id / 4))
   work = scanned(:smooth, source, query_of(from, to), memory).1

@@ -19,7 +19,7 @@ pub const limited_piece_bytes = 1 << 20
 pub data Sieve {
   query: Query,
   output: Output,
-  last_wanted: Entry? = none,  // Rows that come after it in index order don't match.
+  last_wanted: Entry? = none,  // Rows that come after it in the list don't match.
   pointed_to: Entry? = none,   // the index entry that led here, whose row needn't be held
 }
 
@@ -35,7 +35,7 @@ pub data Found {
 // Where one piece's matches go. They're printed, or else held until their turn.
 type Takings { lines: Lines, early: Buffer, has_entry: Bool = false }
 
-spec fn taken_count() -> Int { Lines.add.calls.size + records.add.calls.size }
+spec fn taken_count() -> Int { Lines.add.calls.size + records.add_for.calls.size }
 
 // Takes a page's matches, until there are `room` lines.
 inline fn Sieve.take_matches(
@@ -55,8 +55,9 @@ inline fn Sieve.take_matches(
       and (not @query.is_sorted or @pointed_to?.place == next.place_on(page))
   }
 
-  claim before records.add(_, key, address, row) {
+  claim before records.add_for(direction, _, key, address, row) {
     matches.get(taken_count()) is some(next)
+      and direction == @query.direction
       and row == next.row_in(contents)
       and key == matcher.key_in(row)
       and address == next.place_on(page).address(source.page_size())
@@ -70,7 +71,8 @@ inline fn Sieve.take_matches(
       if matcher.key_in(row) != entry.key { fail scans.stray(place) }
       takings.has_entry = true
     } else if @query.is_sorted {
-      records.add(edit takings.early, matcher.key_in(row), place.address(source.page_size()), row)
+      address = place.address(source.page_size())
+      records.add_for(@query.direction, edit takings.early, matcher.key_in(row), address, row)
       continue
     }
 
@@ -96,6 +98,7 @@ fn Sieve.sift(self, source: Table, piece: Run, space: Space, room: Size?) -> (Fo
   claim before Matcher.list_matches(matcher, page, _, _) {
     page == piece.first + Matcher.list_matches.calls.size
       and matcher.range == @query.range
+      and matcher.direction == @query.direction
       and matcher.last_wanted == @last_wanted
       and matcher.finder == Finder(source.columns(), @query.column)
   }
@@ -125,7 +128,7 @@ fn Sieve.sift(self, source: Table, piece: Run, space: Space, room: Size?) -> (Fo
     early: Buffer(piece_size + piece_size / 2),
   }
 
-  matcher = Matcher(source.columns(), @query.column, @query.range, @last_wanted)
+  matcher = Matcher(source.columns(), @query, @last_wanted)
 
   // A piece that may be left early is read whole, so that the pages that count are those read.
   read_size = if room is none { storage.usual_read_size } else { piece_size }

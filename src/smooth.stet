@@ -29,7 +29,7 @@ pub data Stride {
 fn last_wanted_entry(source: Table, query: Query, edit meter: Meter) -> Entry? {
   if not query.is_sorted { return none }
   var left = try query.limit
-  var walk = source.walk(query.column, query.range, edit meter)
+  var walk = query.walk(source, edit meter)
   _ = walk.pass_while(source.index_files, edit meter, (_, _) => {
     left -= 1
     left > 0
@@ -101,6 +101,7 @@ fn pass_read(edit scan: Scan, edit walk: Walk, map: PageMap) {
   }
 
   roster_bytes = pieces_in_roster * scan.space.piece_bytes
+  direction = scan.sieve.query.direction
   while not scan.is_over() {
     room = scan.room()
     var due = Roster(), next: Entry? = none
@@ -113,7 +114,7 @@ fn pass_read(edit scan: Scan, edit walk: Walk, map: PageMap) {
         return false
       }
 
-      due.add(key, place.address(page_size))
+      due.add(key, place.address(page_size), direction)
       due.count != room
     })
 
@@ -157,9 +158,10 @@ pub fn follow_index(edit scan: Scan) {
   // Anything else that it reads is a node of the index, or a spill.
   claim never uses files except [Scan.read_pages, pages.read_block, holding.Holding.release]
 
-  // It follows the index of the query's column, over the query's range.
-  claim before Table.walk(_, column, range, _, _) {
-    column == (old scan.sieve).query.column and range == (old scan.sieve).query.range
+  // It follows the index of the query's column, over the query's range, in its direction.
+  spec asked = (old scan.sieve).query
+  claim before Table.walk(_, column, range, _, direction) {
+    column == asked.column and range == asked.range and direction == asked.direction
   }
 
   claim never uses Walk.next except [next_unread, last_wanted_entry]
@@ -199,7 +201,7 @@ pub fn follow_index(edit scan: Scan) {
   }
 
   query = copy scan.sieve.query
-  var walk = scan.source.walk(query.column, query.range, edit scan.work.index_reads)
+  var walk = query.walk(scan.source, edit scan.work.index_reads)
   var map = PageMap(scan.source.page_count()), speed = Pace.new()
   scan.sieve.last_wanted = last_wanted_entry(scan.source, query, edit scan.work.index_reads)
 

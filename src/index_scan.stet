@@ -2,6 +2,7 @@
 // on. The cores take stretches of the index, which begin where it moves to another page.
 import ./btree { Walk }
 import ./buffers { Buffer, Span }
+import ./conditions
 import ./entries { Place, Stored }
 import ./output { Lines, Output }
 import ./pages { Head }
@@ -16,12 +17,12 @@ const entry_cost = 128
 // A stretch of the index.
 type Lookups { keys: Buffer = Buffer(), entries: List<Stored> = [] }
 
-type Progress { walk: Walk, work: Work, head: Head = Head.new() }
+type Progress { walk: Walk, work: Work, head: Head = Head.new(), taken: Size = 0 }
 
 // Takes the next stretch, and counts the pages that it will read.
 fn Progress.next(edit self, source: Table, limit: Size?, piece_bytes: Size) -> Lookups? {
   var lookups = Lookups {}, cost = 0, page: Size? = none
-  if @work.rows == limit { return none }
+  if @taken == limit { return none }
   _ = @walk.pass_while(source.index_files, edit @work.index_reads, (key, place) => {
     if place.page != page {
       if cost >= 4 * piece_bytes and page is not none { return false }
@@ -34,8 +35,8 @@ fn Progress.next(edit self, source: Table, limit: Size?, piece_bytes: Size) -> L
     lookups.keys.add(key)
     lookups.entries.push(Stored { key_start, key_end: lookups.keys.size, place })
     cost += entry_cost
-    @work.rows += 1
-    @work.rows != limit
+    @taken += 1
+    @taken != limit
   })
 
   if lookups.entries.is_empty() { none } else { lookups }
@@ -56,9 +57,9 @@ inline fn row_at(contents: [u8], place: Place, edit spans: List<Span>) -> [u8] {
   contents[spans[place.slot].start..spans[place.slot].end]
 }
 
-fn Lookups.fetch(self, source: Table, column: Size, output: Output) -> Lines {
+fn Lookups.fetch(self, source: Table, query: Query, output: Output) -> Lines {
   var lines = Lines {}, spans = List<Span>(), reader = source.page_reader()
-  finder = Finder(source.columns(), column)
+  finder = Finder(source.columns(), query.column)
   for on_page in @entries.chunks_by(entry => entry.place.page) {
     first = on_page[0].place
     if first.page >= source.page_count() { fail scans.stray(first) }
@@ -67,7 +68,7 @@ fn Lookups.fetch(self, source: Table, column: Size, output: Output) -> Lines {
       for entry in on_page {
         row = row_at(contents, entry.place, edit spans)
         if finder.cell_in(row) != entry.key_in(@keys.contents()) { fail scans.stray(entry.place) }
-        lines.add(output, source.columns(), row)
+        if conditions.are_met(query.conditions, row) { lines.add(output, source.columns(), row) }
       }
     })
   }
@@ -75,16 +76,51 @@ fn Lookups.fetch(self, source: Table, column: Size, output: Output) -> Lines {
   lines
 }
 
+// With conditions, only the rows can tell how far a limit reaches. So this fetches them one by one.
+fn run_in_turn(source: Table, query: Query, piece_bytes: Size, output: Output) -> Work {
+  var work = Work {}, head = Head.new(), lines = Lines {}, reader = source.page_reader()
+  var page: Size? = none, contents = List<u8>(), spans = List<Span>()
+  var walk = query.walk(source, edit work.index_reads)
+  finder = Finder(source.columns(), query.column)
+  _ = walk.pass_while(source.index_files, edit work.index_reads, (key, place) => {
+    if place.page != page {
+      if place.page >= source.page_count() { fail scans.stray(place) }
+      head.transfer(place.page, 1, edit work.table_reads)
+      reader.read(place.page, read => { contents = read })
+      spans.clear()
+      page = place.page
+    }
+
+    row = row_at(contents, place, edit spans)
+    if finder.cell_in(row) != key { fail scans.stray(place) }
+    if not conditions.are_met(query.conditions, row) { return true }
+    if lines.text.size >= piece_bytes { replace(edit lines, Lines {}).print() }
+    lines.add(output, source.columns(), row)
+    work.rows += 1
+    work.rows != query.limit
+  })
+
+  lines.print()
+  work
+}
+
 pub fn run(source: Table, query: Query, piece_bytes: Size, output: Output) -> Work {
+  if query.is_filtered() and query.limit is not none {
+    return run_in_turn(source, query, piece_bytes, output)
+  }
+
   var work = Work {}
   walk = query.walk(source, edit work.index_reads)
-  (_, done) = streaming.fold(
+  (rows, done) = streaming.fold(
     Progress { walk, work },
     (edit progress) => progress.next(source, query.limit, piece_bytes),
     0,
-    (take lookups) => lookups.fetch(source, query.column, output),
-    (edit _total, take lines) => lines.print(),
+    (take lookups) => lookups.fetch(source, query, output),
+    (edit count, take lines) => {
+      lines.print()
+      count += lines.count
+    },
   )
 
-  done.work
+  Work { ..done.work, rows }
 }

@@ -5,6 +5,7 @@ import csv
 import file_changes
 import io
 import system
+import ./conditions { Condition }
 import ./csv_input
 import ./holding { Space }
 import ./output { Lines }
@@ -43,11 +44,12 @@ data Create {
 }
 
 data Search {
-  from: Text?,                    // the least value that matches
-  to: Text?,                      // the greatest value that matches
-  sorted: Bool,                   // return the rows in the column's order
-  descending: Bool,               // return them in the reverse of that order
-  limit: Size?,                   // stop after this many rows
+  from: Text?,  // the least value that matches
+  to: Text?,  // the greatest value that matches
+  conditions: List<Text>,  // only match rows that pass this, as in album=7, with = != < <= > >=
+  sorted: Bool,  // return the rows in the column's order
+  descending: Bool,  // return them in the reverse of that order
+  limit: Size?,  // stop after this many rows
   memory: Size = default_memory,  // the bytes for held rows, beyond which they spill to $TMPDIR
 }
 
@@ -68,14 +70,15 @@ Command is cli.Cli
 Create is cli.Cli { index as "--index COLUMN", page_size as "--page-size BYTES" }
 
 Search is cli.Cli {
-  from as "--from VALUE", to as "--to VALUE", limit as "--limit ROWS", memory as "--memory BYTES"
+  from as "--from VALUE", to as "--to VALUE", conditions as "--where CONDITION"
+  limit as "--limit ROWS", memory as "--memory BYTES"
 }
 
 Scan is cli.Cli { method as "--method" }
 Compare is cli.Cli { seek_cost as "--seek-cost N" }
 
 // A command line that parses, but doesn't make sense.
-type Mistake = bad_column(Text) | repeated_column(Text) | unknown_column(Text)
+type Mistake = bad_column(Text) | repeated_column(Text) | unknown_column(Text) | no_operator(Text)
 
 Mistake is Shown {
   fn text(self) -> LogLine {
@@ -83,6 +86,7 @@ Mistake is Shown {
       :bad_column(description) => "expected NAME:int or NAME:text, and found {description}"
       :repeated_column(name) => "the column {name} is named twice"
       :unknown_column(name) => "the table has no column {name}"
+      :no_operator(condition) => "expected one of = != < <= > >= after the column in {condition}"
     }
   }
 }
@@ -131,6 +135,11 @@ fn insert(folder: Path, file: Path?) {
   report_saved("inserted {count.with_noun("row", "rows")}")
 }
 
+fn condition_of(text: Str, columns: [Column]) -> Condition {
+  (name, operator, value) = conditions.parts_of(text) else fail Mistake.no_operator(text)
+  Condition(columns, position_of(name, columns), operator, value)
+}
+
 fn query_of(source: Table, name: Str, search: Search) -> Query {
   column = position_of(name, source.columns())
   range = Range {
@@ -144,6 +153,7 @@ fn query_of(source: Table, name: Str, search: Search) -> Query {
     is_sorted: search.is_sorted(),
     limit: search.limit,
     direction: if search.descending { :descending } else { :ascending },
+    conditions: search.conditions.map(text => condition_of(text, source.columns())),
   }
 }
 

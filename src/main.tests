@@ -100,6 +100,34 @@ test "descending rows are in just the reverse order, and a limit counts from the
   })
 }
 
+test "a row has to pass every condition, and a limit only counts those that do" with scenarios {
+  scan = "scan media --method {each(scans.Method.all).name}"
+  with_media(() => {
+    expect id_set_of("{scan} id --where year=2019") == "2 4"
+    expect id_set_of("{scan} id --where year!=2019 --where year>-44") == "1 3 6"
+    expect id_set_of("{scan} id --where year<300 --limit 1") == "5"
+    expect ids_of("{scan} year --sorted --where title>=Harbor --where id<=5") == "5 1 3"
+    expect ids_of("{scan} year --descending --where title<Lighthouse --limit 2") == "1 4"
+    expect ids_of("{scan} id --where title=") == ""
+  })
+}
+
+test "a condition that makes no sense is refused" with scenarios {
+  (condition, message) = each(
+    ("size=1", "the table has no column size"),
+    ("=1", "the table has no column \"\""),
+    ("year", "expected one of = != < <= > >= after the column in year"),
+    ("year!1", "expected one of = != < <= > >= after the column in \"year!1\""),
+    ("year=x", "expected a 64-bit integer for year, and found x"),
+    ("year==1", "expected a 64-bit integer for year, and found \"=1\""),
+  )
+
+  with_media(() => {
+    expect run_command("{each("scan", "compare")} media id --where {condition}")
+      == refusal(2, message)
+  })
+}
+
 test "compare prints each method's pages and cost" with scenarios {
   with_media(() => {
     expect output_of("compare media year --from 2019 --runs") == """
@@ -142,6 +170,7 @@ test "statistics go stale until the table is analyzed again" with scenarios {
     _ = output_of("insert media", "id,title,year\n" + "7,New,2030\n".repeat(6))
     expect guess_of(compare)
       == "Statistics from 6 rows expect 0 matches, so a planner would pick the index scan."
+    expect guess_of("{compare} --where id<0") == guess_of(compare)
     expect guess_of("compare media year --limit 1") == "Statistics from 6 rows expect 12 matches."
 
     _ = output_of("analyze media")

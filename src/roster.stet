@@ -28,6 +28,22 @@ pub fn Roster.tick_off(self, edit done: Size, found: Roster) {
   done += came.size
 }
 
+// Does the same, but passes over any entries in between, whose rows have failed a condition.
+pub fn Roster.tick_off_some(self, edit done: Size, found: Roster) {
+  require done <= @bytes().size
+
+  var at: Size = 0
+  while at < found.bytes().size {
+    entry = records.head_at(found.bytes(), at)
+    while not @bytes()[done..].starts_with(entry) {
+      if done == @bytes().size { fail Mismatch { address: records.address_at(entry, 0) } }
+      done = records.end_at(@bytes(), done)
+    }
+
+    (done, at) = (done + entry.size, at + entry.size)
+  }
+}
+
 // Checks that no entry is left.
 pub fn Roster.finish(self, done: Size) {
   require done <= @bytes().size
@@ -70,5 +86,25 @@ test "only the same entries in the same order are ticked off" (
     }
   } else {
     expect roster.tick_off(edit done, roster_of(came)) fails Mismatch { .. }
+  }
+}
+
+type Small = u8 where it < 3
+
+test "with gaps, they still have to be due, and in order" (
+  due: List<(Small, Small)>,
+  came: List<(Small, Small)>,
+) {
+  roster = roster_of(due.map(((size, address)) => (u8(size), u8(address))))
+  var done: Size = 0, left = due[..]
+  for entry in came {
+    found = roster_of([(entry.0, entry.1)])
+    at = left.find(entry) else {
+      expect roster.tick_off_some(edit done, found) fails Mismatch { .. }
+      return
+    }
+
+    roster.tick_off_some(edit done, found)
+    left = left[at + 1..]
   }
 }

@@ -5,6 +5,7 @@ import clock { FakeRandom }
 import random { Rng }
 import system { FakeDisk, FakeStdout, OpenFile }
 import unix { FakeProcess }
+import ./conditions { Condition, Operator }
 import ./holding { Space }
 import ./pages
 import ./report
@@ -67,8 +68,35 @@ fn grow_table(sizes: [Int], names: [Names], edit rng: Rng) -> List<Row> {
   rows
 }
 
-// The rows from one to another, by name or by number.
-data Search { is_by_name: Bool, from: Row?, to: Row? }
+// Compares one of a row's cells with the same one of `other`.
+data Test { column: Size, operator: Operator, other: Row }
+
+fn Test.passes(self, row: Row) -> Bool {
+  (is_less, is_equal) = match @column {
+    0 => (row.id < @other.id, row.id == @other.id)
+    1 => (row.name < @other.name, row.name == @other.name)
+    else => (row.number < @other.number, row.number == @other.number)
+  }
+
+  symbol = @operator.symbol
+  if symbol == "!=" { return not is_equal }
+  symbol.contains(if is_less { "<" } else if is_equal { "=" } else { ">" })
+}
+
+fn Test.condition(self) -> Condition {
+  Condition(columns, @column, @operator, ["{@other.id}", @other.name, "{@other.number}"][@column])
+}
+
+fn any_tests(rows: [Row], edit rng: Rng) -> List<Test> {
+  List.filled_by(if rows.is_empty() { 0 } else { 1 + rng.below(2) }, _ => Test {
+    column: rng.below(3),
+    operator: Operator.all[rng.below(6)],
+    other: rows[rng.below(rows.size)],
+  })
+}
+
+// The rows from one to another, by name or by number, that pass the tests.
+data Search { is_by_name: Bool, from: Row?, to: Row?, tests: List<Test> = [] }
 
 fn Search.is_less(self, a: Row, b: Row) -> Bool {
   if @is_by_name { a.name < b.name } else { a.number < b.number }
@@ -77,7 +105,9 @@ fn Search.is_less(self, a: Row, b: Row) -> Bool {
 // The model: the lines of the rows that match, by key and then as they were inserted.
 fn Search.expected(self, rows: [Row]) -> List<Text> {
   var matching = rows.filter(row => {
-    not @is_less(row, @from else row) and not @is_less(@to else row, row)
+    not @is_less(row, @from else row)
+      and not @is_less(@to else row, row)
+      and @tests.all(each_test => each_test.passes(row))
   })
 
   matching.sort_with((a, b) => @is_less(a, b))
@@ -90,7 +120,8 @@ fn Search.cell_of(self, row: Row) -> List<u8> {
 
 fn Search.query(self, is_sorted: Bool, limit: Size?) -> Query {
   range = Range { from: @from.map(row => @cell_of(row)), to: @to.map(row => @cell_of(row)) }
-  Query { column: if @is_by_name { 1 } else { 2 }, range, is_sorted, limit }
+  conditions = @tests.map(each_test => each_test.condition())
+  Query { column: if @is_by_name { 1 } else { 2 }, range, is_sorted, limit, conditions }
 }
 
 fn any_end(names: [Names], edit rng: Rng) -> Row? {
@@ -161,8 +192,14 @@ fn printed(method: Method, source: Table, query: Query, space: Space) -> List<Te
 
 fn check_searches(rows: [Row], names: [Names], edit rng: Rng) {
   source = storage.open("table")
-  for is_by_name in [true, true, true, false] {
-    search = Search { is_by_name, from: any_end(names, edit rng), to: any_end(names, edit rng) }
+  for turn, is_by_name in [true, true, true, false, true, false] {
+    search = Search {
+      is_by_name,
+      from: any_end(names, edit rng),
+      to: any_end(names, edit rng),
+      tests: if turn < 4 { [] } else { any_tests(rows, edit rng) },
+    }
+
     expected = search.expected(rows)
     limit = rng.below(expected.size + 2)
     space = Space {

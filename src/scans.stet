@@ -1,6 +1,7 @@
 // The ways to find the rows whose cell in one column is in a range.
 import ./btree { Walk }
 import ./buffers { Buffer }
+import ./conditions { Condition }
 import ./entries { Direction, Entry, Place }
 import ./holding { Holding, Space }
 import ./index_scan
@@ -25,7 +26,11 @@ pub data Query {
   is_sorted: Bool = false,
   limit: Size? = none,
   direction: Direction = :ascending,
+  conditions: List<Condition> = [],
 }
+
+// If so, the index also has entries for rows that won't be printed.
+pub fn Query.is_filtered(self) -> Bool { not @conditions.is_empty() }
 
 // Starts a walk through the list's entries.
 pub fn Query.walk(self, source: Table, edit meter: Meter) -> Walk {
@@ -105,44 +110,55 @@ pub fn Scan.read_pages(edit self, first: Size, end: Size) -> Found {
 }
 
 // Prints the held rows that come before an entry, or all of them. They have to be those in `due`,
-// which the index has reached.
+// which the index has reached, apart from any that failed a condition and so were never held.
 pub fn Scan.release_due(edit self, until: Entry?, due: Roster) {
-  claim if succeeds { Roster.finish returned _ }
+  claim if succeeds and not (old @sieve).query.is_filtered() { Roster.finish returned _ }
 
   (output, columns, page_size) = (@sieve.output, @source.columns(), @source.page_size())
-  direction = @sieve.query.direction
+  (direction, is_filtered) = (@sieve.query.direction, @sieve.query.is_filtered())
   bound = until.map(entry => {
     var record = Buffer()
     records.add_for(direction, edit record, entry.key, entry.place.address(page_size), [])
     record.into_list()
   })
 
-  {
-    done = @held_rows.release(
+  @work.rows += {
+    (done, count) = @held_rows.release(
       bound,
       @room(),
-      Size(0),
+      (Size(0), Size(0)),
       (bytes, order) => (lines_of(bytes, order, output, columns), roster_of(bytes, order)),
       (edit so_far, take slice) => {
         // No row is printed until it's been compared with its entry.
         claim before Lines.print(lines) {
           lines == slice.0
-            and any Roster.tick_off(roster, _, found) returned _ {
-              roster == due and found == slice.1
+            and if is_filtered {
+              any Roster.tick_off_some(roster, _, found) returned _ {
+                roster == due and found == slice.1
+              }
+            } else {
+              any Roster.tick_off(roster, _, found) returned _ {
+                roster == due and found == slice.1
+              }
             }
         }
 
-        due.tick_off(edit so_far, slice.1)
+        if is_filtered {
+          due.tick_off_some(edit so_far.0, slice.1)
+        } else {
+          due.tick_off(edit so_far.0, slice.1)
+        }
+
         slice.0.print()
+        so_far.1 += slice.0.count
       },
     )
 
-    due.finish(done)
+    if not is_filtered { due.finish(done) }
+    count
   } catch roster.Mismatch(mismatch) {
     fail stray(Place.at(records.address_for(direction, mismatch.address), page_size))
   }
-
-  @work.rows += due.count
 }
 
 // Prints the rows that are still held. Once every page has been read, the index isn't asked.

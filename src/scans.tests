@@ -2,6 +2,7 @@ import io
 import random
 import system { FakeDisk, FakeStdout }
 import unix { FakeProcess }
+import ./conditions { Condition, Operator }
 import ./holding { Space }
 import ./schema { Column, Range }
 import ./storage { Layout, Table }
@@ -229,6 +230,26 @@ test "the runs don't depend on sorting, on memory, or on the rows that don't mat
   expect scanned(:smooth, others_changed, query_of(0, 9), 0).1.strides == strides
 }
 
+fn with_ids(query: Query, operator: Operator, id: Int) -> Query {
+  Query { ..query, conditions: [Condition(columns, 0, operator, id.zero_pad(5))] }
+}
+
+test "a row that fails a condition still counts for the run length, and isn't held" {
+  source = table_of(patchy_keys(each(0..4), 6))
+  query = query_of(0, 9, is_sorted: each(false, true))
+  strides = scanned(:smooth, source, query, 0).1.strides
+  expect scanned(:smooth, source, with_ids(query, :greater, 200), 0).1.strides == strides
+
+  (ids, work) = scanned(:smooth, source, with_ids(query, :less, 0), 0)
+  expect ids == [] and work.strides == strides and work.spill_traffic.pages == 0
+}
+
+test "the index scan reads as far as the last row that a limit allows, and each page in one go" {
+  query = Query { ..with_ids(query_of(none, none), :at_least, 10), limit: 3 }
+  (ids, work) = scanned(:index, table_of(List.filled(40, 0)), query, 0)
+  expect ids == [10, 11, 12] and work.table_reads == pages.Meter { pages: 4, seeks: 1 }
+}
+
 test "the first screen of a long sorted list costs only its own pages" {
   // Every row matches, and the five least are far apart.
   keys = List.filled_by(800, id => id % 160)
@@ -273,7 +294,8 @@ test "a held row that the index doesn't bear out isn't printed" {
   (id, key) = each((1, 11), (2, 19), (1, 25), (3, 15), (3, 20))
   other_keys[id] = key
   source = mismatched_table(keys, other_keys)
-  query = query_of(0, 999, is_sorted: true)
+  plain = query_of(0, 999, is_sorted: true)
+  query = each(plain, with_ids(plain, :less, 99))
   expect scanned(:smooth, source, query, each(0, 1 << 20)) fails pages.Damaged { .. }
   expect "00000,0\n00001,10\n00002,20\n".starts_with(Stdout.out)
 }

@@ -2,6 +2,7 @@
 // share.
 import cores
 import ./buffers { Buffer }
+import ./conditions
 import ./entries { Entry }
 import ./holding { Batch, Space }
 import ./matching { Located, Matcher }
@@ -37,7 +38,7 @@ type Takings { lines: Lines, early: Buffer, has_entry: Bool = false }
 
 spec fn taken_count() -> Int { Lines.add.calls.size + records.add_for.calls.size }
 
-// Takes a page's matches, until there are `room` lines.
+// Takes those of a page's matches that pass the conditions, until there are `room` lines.
 inline fn Sieve.take_matches(
   self,
   source: Table,
@@ -48,29 +49,34 @@ inline fn Sieve.take_matches(
   room: Size?,
   edit takings: Takings,
 ) {
-  // Each match in turn is either printed or held.
+  // Each of those in turn is either printed or held, and no other.
+  spec passing = matches.filter(next => conditions.admit(@query.conditions, next.row_in(contents)))
   claim before Lines.add(_, _, _, row) {
-    matches.get(taken_count()) is some(next)
+    passing.get(taken_count()) is some(next)
       and row == next.row_in(contents)
       and (not @query.is_sorted or @pointed_to?.place == next.place_on(page))
   }
 
   claim before records.add_for(direction, _, key, address, row) {
-    matches.get(taken_count()) is some(next)
+    passing.get(taken_count()) is some(next)
       and direction == @query.direction
       and row == next.row_in(contents)
       and key == matcher.key_in(row)
       and address == next.place_on(page).address(source.page_size())
   }
 
-  claim if succeeds { taken_count() == matches.size or takings.lines.count == room }
+  claim if succeeds { taken_count() == passing.size or takings.lines.count == room }
 
   for located in matches {
     (row, place) = (located.row_in(contents), located.place_on(page))
+    var is_early = @query.is_sorted
     if @pointed_to is some(entry) and entry.place == place {
       if matcher.key_in(row) != entry.key { fail scans.stray(place) }
-      takings.has_entry = true
-    } else if @query.is_sorted {
+      (takings.has_entry, is_early) = (true, false)
+    }
+
+    if not conditions.are_met(@query.conditions, row) { continue }
+    if is_early {
       address = place.address(source.page_size())
       records.add_for(@query.direction, edit takings.early, matcher.key_in(row), address, row)
       continue

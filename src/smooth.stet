@@ -27,7 +27,7 @@ pub data Stride {
 // A sorted scan with a limit only wants the index's first entries. Later rows don't count as
 // matches, or the first screen of a long list would be read as if the whole list were wanted.
 fn last_wanted_entry(source: Table, query: Query, edit meter: Meter) -> Entry? {
-  if not query.is_sorted { return none }
+  if not query.is_sorted or query.is_filtered() { return none }
   var left = try query.limit
   var walk = query.walk(source, edit meter)
   _ = walk.pass_while(source.index_files, edit meter, (_, _) => {
@@ -103,7 +103,8 @@ fn pass_read(edit scan: Scan, edit walk: Walk, map: PageMap) {
   roster_bytes = pieces_in_roster * scan.space.piece_bytes
   direction = scan.sieve.query.direction
   while not scan.is_over() {
-    room = scan.room()
+    // There's no telling how many entries it takes to fill the limit, if some rows may fail.
+    room = if scan.sieve.query.is_filtered() { none } else { scan.room() }
     var due = Roster(), next: Entry? = none
     _ = walk.pass_while(files, edit scan.work.index_reads, (key, place) => {
       // It only passes an entry whose page has been read, and then that entry is due.

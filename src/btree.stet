@@ -353,6 +353,11 @@ pub fn Walk.new(
   }
 }
 
+// Notes that another walk through the same trees was the last to read their files.
+pub fn Walk.take_over_from(edit self, other: Walk) {
+  (@older.head, @newer.head) = (other.older.head, other.newer.head)
+}
+
 // An empty tree is never read, so it can do without a file of its own.
 fn Files.of_older(self) -> read io.File {
   if @older is some(file) { file } else { @newer }

@@ -56,6 +56,7 @@ pub type Scan {
   pub sieve: Sieve,
   pub work: Work = Work {},
   pub held_rows: Holding,
+  pub failures: Size = 0,  // in a sorted scan, the entries that had their turn and gave no row
   head: Head = Head.new(),
 }
 
@@ -122,7 +123,7 @@ pub fn Scan.release_due(edit self, until: Entry?, due: Roster) {
     record.into_list()
   })
 
-  @work.rows += {
+  printed = {
     (done, count) = @held_rows.release(
       bound,
       @room(),
@@ -159,6 +160,9 @@ pub fn Scan.release_due(edit self, until: Entry?, due: Roster) {
   } catch roster.Mismatch(mismatch) {
     fail stray(Place.at(records.address_for(direction, mismatch.address), page_size))
   }
+
+  @work.rows += printed
+  @failures += due.count - printed
 }
 
 // Prints the rows that are still held. Once every page has been read, the index isn't asked.

@@ -55,22 +55,31 @@ fn expected_ids(keys: [Int], from: Int?, to: Int?) -> List<Int> {
     .sorted_by(id => (keys[id], id))
 }
 
-// The model of the pace, as README.md and NOTES.md give it. `ids` are the matches in index order.
-fn expected_strides(ids: [Int], page_count: Size) -> List<Stride> {
+// The model of the pace, as README.md and NOTES.md give it. `in_range` has the rows in the list's
+// order, of which those in `failing` fail a condition. A limit is that of a sorted scan.
+fn expected_strides(
+  in_range: [Int],
+  page_count: Size,
+  limit: Size? = none,
+  failing: [Int] = [],
+) -> List<Stride> {
   var is_read = List.filled(page_count, false), length = 1, strides = List<Stride>()
-  for id in ids {
+  var had_match = Set<Int>()
+  for turn, id in in_range {
     page = id / 4
     if is_read[page] { continue }
+    failures = in_range[..turn].count(earlier => failing.has(earlier))
+    if limit is some(rows) and turn - failures >= rows { break }
+    ids = in_range.first_items(limit.map(rows => rows + 4 * failures) else in_range.size)
     var first = page, end = page + 1
     while end - first < length and is_read.get(end) == false { end += 1 }
     while end - first < length and is_read.get(first - 1) == false { first -= 1 }
 
-    has_company = ids.any(other => {
-      (other / 4 == page and other != id)
-        or (is_read[other / 4] and first - 8 <= other / 4 < end + 8)
-    })
-
-    matching_pages = Set.of(ids.map(other => other / 4)).count(other => first <= other < end)
+    has_company = ids.any(other => other / 4 == page and other != id)
+      or had_match.any(other => first - 8 <= other < end + 8)
+    in_run = Set.of(ids.map(other => other / 4).filter(other => first <= other < end))
+    had_match.add_all(in_run)
+    matching_pages = in_run.size
     run = Run { first, end }
     strides.push(Stride { run, run_length: length, pages_read: end - first, matching_pages })
     is_read[first..end].fill(true)
@@ -242,6 +251,46 @@ test "a row that fails a condition still counts for the run length, and isn't he
 
   (ids, work) = scanned(:smooth, source, with_ids(query, :less, 0), 0)
   expect ids == [] and work.strides == strides and work.spill_traffic.pages == 0
+}
+
+test "a condition that every row passes changes no run" {
+  source = table_of(patchy_keys(each(0..3), 6))
+  for (is_sorted, direction) in [
+    (false, Direction.ascending),
+    (true, Direction.ascending),
+    (true, Direction.descending),
+  ] {
+    for limit in [1, 2, 20, 150] {
+      query = Query { ..query_of(0, 99, is_sorted), direction, limit }
+      (ids, work) = scanned(:smooth, source, query, 0)
+      (same_ids, same_work) = scanned(:smooth, source, with_ids(query, :at_least, 0), 0)
+      expect same_ids == ids and same_work.strides == work.strides
+    }
+  }
+}
+
+// The model doesn't know where in a run the scan ends, so this leaves out what the runs found.
+fn choices_in(strides: [Stride]) -> List<(Run, Size)> {
+  strides.map(stride => (stride.run, stride.run_length))
+}
+
+test "under a limit, each row that fails makes four more count" {
+  keys = patchy_keys(each(0..6), 8)
+  source = table_of(keys)
+  for direction in Direction.all {
+    var in_range = expected_ids(keys, 0, 999)
+    if direction is :descending { in_range.reverse() }
+    for (limit, passing_count) in [(1, 0), (1, 30), (5, 30), (5, 300), (20, 100), (20, 600)] {
+      query = Query { ..query_of(0, 999, is_sorted: true), direction, limit }
+      failing = in_range.filter(id => id >= passing_count)
+      expected = expected_strides(in_range, source.page_count(), limit, failing)
+      for memory in [0, 1 << 20] {
+        (ids, work) = scanned(:smooth, source, with_ids(query, :less, passing_count), memory)
+        expect ids == in_range.filter(id => id < passing_count).first_items(limit)
+        expect choices_in(work.strides) == choices_in(expected)
+      }
+    }
+  }
 }
 
 test "the index scan reads as far as the last row that a limit allows, and each page in one go" {

@@ -3,7 +3,7 @@
 import cores
 import ./buffers { Buffer }
 import ./conditions
-import ./entries { Entry }
+import ./entries { Entry, Place }
 import ./holding { Batch, Space }
 import ./matching { Located, Matcher }
 import ./output { Lines, Output }
@@ -20,8 +20,44 @@ pub const limited_piece_bytes = 1 << 20
 pub data Sieve {
   query: Query,
   output: Output,
-  last_wanted: Entry? = none,  // Rows that come after it in the list don't match.
-  pointed_to: Entry? = none,   // the index entry that led here, whose row needn't be held
+  last_counted: Entry? = none,  // Rows that come after it in the list don't count for the pace.
+  pointed_to: Entry? = none,    // the index entry that led here, whose row needn't be held
+}
+
+// If no row can fail, those that count will fill the limit. Otherwise any later one may yet be
+// needed, and its page won't be read again.
+fn Sieve.last_wanted(self) -> Entry? {
+  claim if @query.is_filtered() { result is none } else { result == @last_counted }
+
+  if @query.is_filtered() { none } else { @last_counted }
+}
+
+spec fn Sieve.counts(self, key: [u8], place: Place) -> Bool {
+  not (@last_counted is some(last) and last.precedes(key, place, @query.direction))
+}
+
+// How many of a page's matches count for the pace, whether they pass the conditions or not.
+inline fn Sieve.count_of(
+  self,
+  matcher: Matcher,
+  page: Size,
+  contents: [u8],
+  matches: [Located],
+) -> Size {
+  claim result
+    == if @query.is_filtered() {
+      matches.count(row => @counts(matcher.key_in(row.row_in(contents)), row.place_on(page)))
+    } else {
+      matches.size
+    }
+
+  if @query.is_filtered() and @last_counted is some(last) {
+    return matches.count(row => {
+      not last.is_before(matcher.key_in(row.row_in(contents)), row.place_on(page), @query.direction)
+    })
+  }
+
+  matches.size
 }
 
 // What some pages had.
@@ -105,7 +141,7 @@ fn Sieve.sift(self, source: Table, piece: Run, space: Space, room: Size?) -> (Fo
     page == piece.first + Matcher.list_matches.calls.size
       and matcher.range == @query.range
       and matcher.direction == @query.direction
-      and matcher.last_wanted == @last_wanted
+      and matcher.last_wanted == @last_wanted()
       and matcher.finder == Finder(source.columns(), @query.column)
   }
 
@@ -134,22 +170,27 @@ fn Sieve.sift(self, source: Table, piece: Run, space: Space, room: Size?) -> (Fo
     early: Buffer(piece_size + piece_size / 2),
   }
 
-  matcher = Matcher(source.columns(), @query, @last_wanted)
+  matcher = Matcher(source.columns(), @query, @last_wanted())
 
   // A piece that may be left early is read whole, so that the pages that count are those read.
   read_size = if room is none { storage.usual_read_size } else { piece_size }
   source.read_pages(piece.first, piece.end, read_size, (page, contents) => {
-    // The page's count is that of the matches that were listed.
+    // The page's count is that of the matches that were listed, as far as they count.
     claim if succeeds and @pointed_to is not none {
       any Matcher.list_matches(_, searched, _, listed) returned _ {
-        searched == page and found.match_counts == old found.match_counts + [listed.size]
+        searched == page
+          and found.match_counts
+            == old found.match_counts + [@count_of(matcher, page, contents, listed)]
       }
     }
 
     matcher.list_matches(page, contents, edit matches)
     @take_matches(source, matcher, page, contents, matches, room, edit takings)
     found.pages = max(found.pages, page + 1 - piece.first)
-    if @pointed_to is not none { found.match_counts.push(matches.size) }
+    if @pointed_to is not none {
+      found.match_counts.push(@count_of(matcher, page, contents, matches))
+    }
+
     takings.lines.count != room
   })
 

@@ -8,9 +8,10 @@ import ./entries { Entry }
 import ./holding
 import ./pace { Pace, Sighting }
 import ./page_map { PageMap, Run }
-import ./pages { Meter }
+import ./pages
+import ./reach { Scout }
 import ./roster { Roster }
-import ./scans { Query, Scan }
+import ./scans { Scan }
 import ./storage { Table }
 
 // A roster is about this many pieces long, which gives the cores enough rows to share.
@@ -24,18 +25,17 @@ pub data Stride {
   matching_pages: Size = 0,
 }
 
-// A sorted scan with a limit only wants the index's first entries. Later rows don't count as
-// matches, or the first screen of a long list would be read as if the whole list were wanted.
-fn last_wanted_entry(source: Table, query: Query, edit meter: Meter) -> Entry? {
-  if not query.is_sorted or query.is_filtered() { return none }
-  var left = try query.limit
-  var walk = query.walk(source, edit meter)
-  _ = walk.pass_while(source.index_files, edit meter, (_, _) => {
-    left -= 1
-    left > 0
-  })
+// Moves the last entry that counts as a match as far along as the rows that have failed call for.
+fn reach_further(edit scan: Scan, edit scout: Scout?, edit walk: Walk) {
+  claim before Scout.advance(_, count, _, _, _) {
+    (old scan.sieve).query.limit is some(limit) and count == limit + 4 * old scan.failures
+  }
 
-  walk.next(source.index_files, edit meter)
+  if edit scout is some(ahead) and scan.sieve.query.limit is some(limit) {
+    count = reach.length(limit, scan.failures)
+    ahead.advance(count, edit walk, scan.source.index_files, edit scan.work.index_reads)
+    scan.sieve.last_counted = ahead.last
+  }
 }
 
 // Reads the run around the page that `entry` points to. In a sorted scan it's only that entry's
@@ -68,6 +68,7 @@ fn read_run(edit scan: Scan, edit map: PageMap, entry: Entry, run: Run) -> Sight
   scan.sieve.pointed_to = entry
   found = scan.read_pages(run.first, run.end)
   if not found.has_entry and not scan.is_over() { fail scans.stray(entry.place) }
+  if found.printed == 0 { scan.failures += 1 }
   for offset, count in found.match_counts {
     invariant every page: Int {
       map.had_match(page)
@@ -165,7 +166,7 @@ pub fn follow_index(edit scan: Scan) {
     column == asked.column and range == asked.range and direction == asked.direction
   }
 
-  claim never uses Walk.next except [next_unread, last_wanted_entry]
+  claim never uses Walk.next except [next_unread, Scout.advance]
 
   // The first run is one page. Each later length follows from the last one and its matches.
   claim before PageMap.take_run(_, _, length) {
@@ -204,7 +205,12 @@ pub fn follow_index(edit scan: Scan) {
   query = copy scan.sieve.query
   var walk = query.walk(scan.source, edit scan.work.index_reads)
   var map = PageMap(scan.source.page_count()), speed = Pace.new()
-  scan.sieve.last_wanted = last_wanted_entry(scan.source, query, edit scan.work.index_reads)
+  var scout: Scout? = none
+  if query.is_sorted and query.limit is not none {
+    scout = Scout(query.walk(scan.source, edit scan.work.index_reads))
+  }
+
+  reach_further(edit scan, edit scout, edit walk)
 
   // Once every page has been read, every match has been found, and the index has no more to tell.
   while not scan.is_over() and not map.is_all_read() {
@@ -229,6 +235,7 @@ pub fn follow_index(edit scan: Scan) {
     }
 
     entry = next_unread(edit scan, edit walk, map) else break
+    reach_further(edit scan, edit scout, edit walk)
     run = map.take_run(entry.place.page, speed.run_length)
     pages_before = scan.work.table_reads.pages
     sighting = read_run(edit scan, edit map, entry, run)

@@ -5,7 +5,7 @@
 import file_changes { Writer }
 import io
 import ./buffers { Buffer }
-import ./entries { Direction, Entry, Place, Stored }
+import ./entries { Course, Direction, Entry, Place, Stored }
 import ./keys
 import ./pages { Head, Meter, PageSize, Stamp }
 import ./schema { Range }
@@ -123,6 +123,7 @@ type Leaves {
   page_size: PageSize,
   stamp: Stamp,
   range: Range,
+  course: Course,
   next_page: Size,
   leaves_end: Size,
   head: Head = Head.new(),
@@ -174,31 +175,37 @@ fn range_end(stored: [Stored], node: [u8], range: Range) -> Size {
   stored.partition_point(entry => not range.ends_before(entry.key_in(node)))
 }
 
-// Goes down to the first leaf that can have a key in the range. A descending walk does that later,
-// as it follows its trail.
+// Goes down to the first leaf that can have one of the walk's entries. A descending walk does that
+// later, as it follows its trail.
 fn Tree.leaves(
   self,
   file: io.File,
   page_size: PageSize,
   range: Range,
-  direction: Direction,
+  course: Course,
   edit meter: Meter,
 ) -> Leaves {
-  var leaves = Leaves { page_size, stamp: @stamp, range, next_page: @root, leaves_end: @leaves_end }
-  if direction is :descending and @levels > 0 {
+  var leaves = Leaves {
+    page_size,
+    stamp: @stamp,
+    range,
+    course,
+    next_page: @root,
+    leaves_end: @leaves_end,
+  }
+
+  if course.direction is :descending and @levels > 0 {
     leaves.trail.unread.push(Branch { page: @root, height: Int(@levels) - 1 })
     return leaves
   }
 
-  for _ in 1..@levels {
+  for height in reverse 1..Int(@levels) {
     leaves.read_node(file, edit meter)
-    child = leaves.stored.get(leaves.at) else {
-      leaves.next_page = @leaves_end
-      break
-    }
-
-    leaves.next_page = child.place.page
+    marked = leaves.marked_child(height, file, edit meter) else 0
+    child = leaves.stored.get(max(leaves.at, marked))?.place
+    leaves.next_page = child?.page else @leaves_end
     leaves.stored.clear()
+    if child is none { break }
   }
 
   leaves
@@ -222,6 +229,41 @@ fn Leaves.read_node(edit self, file: io.File, edit meter: Meter) {
   @at = range_start(@stored, @node, @range)
 }
 
+// In a node of this height, counts the children that end before the entry that the walk goes on
+// after. A node only has their keys, so in a tie this halves the children by reading some.
+fn Leaves.marked_child(edit self, height: Size, file: io.File, edit meter: Meter) -> Size? {
+  mark = try @course.after
+  @stored.partition_point(child => match keys.compare(child.key_in(@node), mark.key) {
+    :less => true
+    :equal => {
+      var last = child.place, stored = List<Stored>()
+      for _ in 0..height {
+        block = pages.read_block(file, @page_size, last.page, @stamp)
+        @head.transfer(last.page, block.next_page - last.page, edit meter)
+        if not entries.list_stored(block.contents, edit stored) or stored.is_empty() {
+          fail pages.damaged_page(file, last.page)
+        }
+
+        last = stored[stored.size - 1].place
+      }
+
+      last < mark.place
+    }
+    :greater => false
+  })
+}
+
+// Goes past those of a leaf's entries that aren't after the mark. They're in the walk's order.
+fn Leaves.pass_mark(edit self) {
+  claim if (old @course).after is none { @at == old @at }
+
+  if @course.after is none { return }
+  @at = max(
+    @at,
+    @stored.partition_point(entry => not @course.has(entry.key_in(@node), entry.place)),
+  )
+}
+
 // Returns false if there are no entries left.
 fn Leaves.fill_forward(edit self, file: io.File, edit meter: Meter) -> Bool {
   claim if succeeds {
@@ -236,6 +278,7 @@ fn Leaves.fill_forward(edit self, file: io.File, edit meter: Meter) -> Bool {
     if @next_page >= @leaves_end { return false }
     @read_node(file, edit meter)
     @cut_to_range()
+    @pass_mark()
   }
 
   true
@@ -267,6 +310,7 @@ fn Leaves.fill_backward(edit self, file: io.File, edit meter: Meter) -> Bool {
   while @at >= @stored.size {
     if @trail.waiting.pop() is some(leaf) {
       (@node, @stored, @at) = (leaf.node, leaf.stored, 0)
+      @pass_mark()
       continue
     }
 
@@ -278,14 +322,16 @@ fn Leaves.fill_backward(edit self, file: io.File, edit meter: Meter) -> Bool {
   true
 }
 
-// Replaces the trail's next node with those of its children that can have a key in the range.
+// Replaces the trail's next node with those of its children that can have the walk's entries.
 fn Leaves.open_branch(edit self, file: io.File, edit meter: Meter) {
   branch = @trail.unread.remove(@trail.unread.size - 1)
   @next_page = branch.page
   @read_node(file, edit meter)
 
-  // The first child that ends beyond the range may still start inside it.
-  for at in @at..min(range_end(@stored, @node, @range) + 1, @stored.size) {
+  // The first child that ends beyond the range or the mark may still start before them.
+  marked = @marked_child(branch.height, file, edit meter) else @stored.size
+  last = min(range_end(@stored, @node, @range), marked)
+  for at in @at..min(last + 1, @stored.size) {
     @trail.unread.push(Branch { page: @stored[at].place.page, height: branch.height - 1 })
   }
 }
@@ -305,8 +351,8 @@ fn Leaves.read_back(edit self, file: io.File, edit meter: Meter) {
   @trail.leaves_per_read = min(2 * @trail.leaves_per_read, backward_read_size.ceil_div(@page_size))
 }
 
-fn Leaves.fill(edit self, direction: Direction, file: io.File, edit meter: Meter) -> Bool {
-  match direction {
+fn Leaves.fill(edit self, file: io.File, edit meter: Meter) -> Bool {
+  match @course.direction {
     :ascending => @fill_forward(file, edit meter)
     :descending => @fill_backward(file, edit meter)
   }
@@ -344,12 +390,12 @@ pub fn Walk.new(
   page_size: PageSize,
   range: Range,
   edit meter: Meter,
-  direction: Direction = :ascending,
+  course: Course = Course {},
 ) -> Walk {
   Walk {
-    direction,
-    older: older.leaves(files.of_older(), page_size, range, direction, edit meter),
-    newer: newer.leaves(files.newer, page_size, range, direction, edit meter),
+    direction: course.direction,
+    older: older.leaves(files.of_older(), page_size, range, course, edit meter),
+    newer: newer.leaves(files.newer, page_size, range, course, edit meter),
   }
 }
 
@@ -367,8 +413,8 @@ fn Files.of_older(self) -> read io.File {
 fn Walk.fill(edit self, files: Files, edit meter: Meter) -> Bool {
   if (if @is_newer_turn { @newer.at } else { @older.at }) < @turn_end { return true }
   @turn_end = 0
-  has_older = @older.fill(@direction, files.of_older(), edit meter)
-  has_newer = @newer.fill(@direction, files.newer, edit meter)
+  has_older = @older.fill(files.of_older(), edit meter)
+  has_newer = @newer.fill(files.newer, edit meter)
   if not has_older and not has_newer { return false }
   @start_turn()
   true

@@ -1,10 +1,12 @@
 import io
 import system { FakeDisk }
-import ./entries { Direction, Entry, Place }
+import ./entries { Course, Direction, Entry, Place }
 import ./pages { Meter }
 import ./schema { Range }
 
 with Fs, Disk, FileInfo, FileControl = FakeDisk.new()
+
+const descending = Course { direction: :descending }
 
 type Digit = u8 where it < 10
 
@@ -34,10 +36,10 @@ fn entries_in(
   newer: Tree,
   range: Range,
   edit meter: Meter,
-  direction: Direction = :ascending,
+  course: Course = Course {},
 ) -> List<Entry> {
   files = Files { older: io.open("older"), newer: io.open("newer") }
-  var walk = Walk(older, newer, files, 64, range, edit meter, direction), found = List<Entry>()
+  var walk = Walk(older, newer, files, 64, range, edit meter, course), found = List<Entry>()
 
   // This takes every fifth entry by `next`, and the others as it passes them.
   while walk.next(files, edit meter) is some(entry) {
@@ -58,6 +60,7 @@ test "a walk finds just the entries in its range" (
   from: Digit?,
   to: Digit?,
   older_count: u8,
+  marked: u8,
 ) {
   all_keys = shapes.map(((digit, length)) => List.filled(length * length, u8(digit)))
   (older, newer, all) = save_index(all_keys, older_count % (all_keys.size + 1))
@@ -65,7 +68,14 @@ test "a walk finds just the entries in its range" (
   var meter = Meter {}
   expected = all.filter(entry => range.has(entry.key))
   expect entries_in(older, newer, range, edit meter) == expected
-  expect entries_in(older, newer, range, edit meter, :descending) == expected.reversed()
+  expect entries_in(older, newer, range, edit meter, descending) == expected.reversed()
+
+  // The mark needn't be in the range.
+  mark = all.get(marked % max(all.size, 1)) else return
+  expect entries_in(older, newer, range, edit meter, Course { after: mark })
+    == expected.filter(entry => entry > mark)
+  expect entries_in(older, newer, range, edit meter, Course { ..descending, after: mark })
+    == expected.filter(entry => entry < mark).reversed()
 }
 
 test "equal keys are all found, across many leaves" {
@@ -80,9 +90,30 @@ test "equal keys are all found, across many leaves" {
 test "a descending walk reads each node once, and a node's leaves with one seek" {
   (tree, empty, all) = save_index(List.filled_by(1000, at => [u8(at % 10)]), 1000)
   var meter = Meter {}
-  expect entries_in(tree, empty, Range {}, edit meter, :descending) == all.reversed()
+  expect entries_in(tree, empty, Range {}, edit meter, descending) == all.reversed()
 
   // It takes three more seeks to work up from reading one leaf at a time.
   node_count = tree.root + 1
   expect meter.pages == node_count and meter.seeks <= 2 * (node_count - tree.leaves_end) + 3
+}
+
+// A node has at most 14 children, so four looks down to a leaf are enough to choose one. The mark
+// may end its leaf, and then it takes another way down to get to the next.
+fn most_reads(tree: Tree) -> Int {
+  levels = Int(tree.levels)
+  4 * levels * (levels - 1) / 2 + 2 * levels
+}
+
+test "a walk goes on from anywhere in a long tie, without reading its way there" {
+  (older, newer, all) = save_index(List.filled_by(2000, at => [u8(min(at % 20, 2))]), 1800)
+  files = Files { older: io.open("older"), newer: io.open("newer") }
+  direction = each(Direction.all)
+  in_order = if direction is :ascending { copy all } else { all.reversed() }
+  for at in 0..in_order.size by 3 {
+    var meter = Meter {}
+    var walk =
+      Walk(older, newer, files, 64, Range {}, edit meter, Course { direction, after: in_order[at] })
+    expect walk.next(files, edit meter) == in_order.get(at + 1)
+    expect meter.pages <= most_reads(older) + most_reads(newer) < older.leaves_end / 3
+  }
 }

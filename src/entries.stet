@@ -12,6 +12,9 @@ pub data Entry { key: List<u8>, place: Place }
 // Which way a list goes through index order.
 pub type Direction = ascending | descending
 
+// A list's direction, and the entry that it goes on after, unless it starts at its top.
+pub data Course { direction: Direction = :ascending, after: Entry? = none }
+
 Place is Ordered
 Entry is Ordered
 
@@ -34,6 +37,16 @@ pub inline fn Entry.is_before(self, key: [u8], place: Place, direction: Directio
     :equal => if direction is :ascending { @place < place } else { place < @place }
     :greater => direction is :descending
   }
+}
+
+pub spec fn Course.includes(self, key: [u8], place: Place) -> Bool {
+  not (@after is some(mark) and not mark.precedes(key, place, @direction))
+}
+
+pub inline fn Course.has(self, key: [u8], place: Place) -> Bool {
+  claim result == @includes(key, place)
+
+  not (@after is some(mark) and not mark.is_before(key, place, @direction))
 }
 
 // A place as one number, in the same order. A page has fewer rows than bytes.

@@ -2,7 +2,7 @@
 import ./btree { Walk }
 import ./buffers { Buffer }
 import ./conditions { Condition }
-import ./entries { Direction, Entry, Place }
+import ./entries { Course, Direction, Entry, Place }
 import ./holding { Holding, Space }
 import ./index_scan
 import ./output { Lines, Output }
@@ -34,7 +34,7 @@ pub fn Query.is_filtered(self) -> Bool { not @conditions.is_empty() }
 
 // Starts a walk through the list's entries.
 pub fn Query.walk(self, source: Table, edit meter: Meter) -> Walk {
-  source.walk(@column, @range, edit meter, @direction)
+  source.walk(@column, @range, edit meter, Course { direction: @direction })
 }
 
 // What a scan has done.

@@ -162,8 +162,8 @@ pub fn follow_index(edit scan: Scan) {
 
   // It follows the index of the query's column, over the query's range, in its direction.
   spec asked = (old scan.sieve).query
-  claim before Table.walk(_, column, range, _, direction) {
-    column == asked.column and range == asked.range and direction == asked.direction
+  claim before Table.walk(_, column, range, _, course) {
+    column == asked.column and range == asked.range and course.direction == asked.direction
   }
 
   claim never uses Walk.next except [next_unread, Scout.advance]

@@ -19,7 +19,7 @@ import file_details
 import io
 import ./btree { Files, Tree, Walk }
 import ./buffers
-import ./entries { Direction, Place }
+import ./entries { Course, Place }
 import ./holding { Holding, Space }
 import ./indexing
 import ./pages { Damaged, Meter, PageSize, Stamp }
@@ -190,11 +190,11 @@ pub fn Table.walk(
   column: Size,
   range: Range,
   edit meter: Meter,
-  direction: Direction = :ascending,
+  course: Course = Course {},
 ) -> Walk {
   index = @index_of(column)
   (older, newer) = (@base_tree(index), @catalog.trees[index])
-  Walk(older, newer, @index_files, @page_size(), range, edit meter, direction)
+  Walk(older, newer, @index_files, @page_size(), range, edit meter, course)
 }
 
 pub fn damaged_rows(page: Size) -> Damaged { Damaged { what: "the rows of page {page}" } }

@@ -3,8 +3,8 @@
 import ./btree { Walk }
 import ./buffers { Buffer, Span }
 import ./conditions
-import ./entries { Place, Stored }
-import ./output { Lines, Output }
+import ./entries { Entry, Place, Stored }
+import ./output { Lines, Output, Tally }
 import ./pages { Head }
 import ./scans { Query, Work }
 import ./storage { Table }
@@ -59,6 +59,7 @@ inline fn row_at(contents: [u8], place: Place, edit spans: List<Span>) -> [u8] {
 
 fn Lookups.fetch(self, source: Table, query: Query, output: Output) -> Lines {
   var lines = Lines {}, spans = List<Span>(), reader = source.page_reader()
+  var last: Stored? = none
   finder = Finder(source.columns(), query.column)
   for on_page in @entries.chunks_by(entry => entry.place.page) {
     first = on_page[0].place
@@ -68,11 +69,14 @@ fn Lookups.fetch(self, source: Table, query: Query, output: Output) -> Lines {
       for entry in on_page {
         row = row_at(contents, entry.place, edit spans)
         if finder.cell_in(row) != entry.key_in(@keys.contents()) { fail scans.stray(entry.place) }
-        if conditions.are_met(query.conditions, row) { lines.add(output, source.columns(), row) }
+        if not conditions.are_met(query.conditions, row) { continue }
+        lines.add(output, source.columns(), row)
+        last = entry
       }
     })
   }
 
+  lines.last = last.map(entry => Entry { key: entry.key_in(@keys.contents()), place: entry.place })
   lines
 }
 
@@ -97,6 +101,7 @@ fn run_in_turn(source: Table, query: Query, piece_bytes: Size, output: Output) -
     if lines.text.size >= piece_bytes { replace(edit lines, Lines {}).print() }
     lines.add(output, source.columns(), row)
     work.rows += 1
+    work.last_printed = Entry { key, place }
     work.rows != query.limit
   })
 
@@ -111,16 +116,16 @@ pub fn run(source: Table, query: Query, piece_bytes: Size, output: Output) -> Wo
 
   var work = Work {}
   walk = query.walk(source, edit work.index_reads)
-  (rows, done) = streaming.fold(
+  (printed, done) = streaming.fold(
     Progress { walk, work },
     (edit progress) => progress.next(source, query.limit, piece_bytes),
-    0,
+    Tally {},
     (take lookups) => lookups.fetch(source, query, output),
-    (edit count, take lines) => {
+    (edit tally, take lines) => {
       lines.print()
-      count += lines.count
+      tally.add(lines)
     },
   )
 
-  Work { ..done.work, rows }
+  Work { ..done.work, rows: printed.count, last_printed: printed.last }
 }

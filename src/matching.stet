@@ -1,6 +1,6 @@
 // Picks out the rows on one page that a scan wants.
 import ./buffers
-import ./entries { Direction, Entry, Place }
+import ./entries { Course, Entry, Place }
 import ./keys
 import ./pages { Damaged }
 import ./scans { Query }
@@ -34,11 +34,12 @@ fn window_of(range: Range) -> Window {
   Window { low, width: max(high, low) - low }
 }
 
-// A row matches if its key is in the range, unless it comes after `last_wanted` in the list.
+// A row matches if its key is in the range and it's after any mark, unless it comes after
+// `last_wanted` in the list.
 pub type Matcher {
   pub readonly finder: Finder,
   pub readonly range: Range,
-  pub readonly direction: Direction,
+  pub readonly course: Course,
   pub readonly last_wanted: Entry?,
   window: Window,
 }
@@ -47,12 +48,12 @@ pub type Matcher {
 pub fn Matcher.new(columns: [Column], query: Query, last_wanted: Entry?) -> Matcher {
   claim result.finder == Finder(columns, query.column)
   claim result.range == query.range and result.last_wanted == last_wanted
-  claim result.direction == query.direction
+  claim result.course == query.course()
 
   Matcher {
     finder: Finder(columns, query.column),
     range: query.range,
-    direction: query.direction,
+    course: query.course(),
     last_wanted,
     window: window_of(query.range),
   }
@@ -87,7 +88,9 @@ pub spec fn Matcher.key_of(self, contents: [u8], slot: Int) -> [u8]? {
 pub spec fn Matcher.wants(self, page: Size, contents: [u8], slot: Size) -> Bool {
   @key_of(contents, slot) is some(key)
     and @range.includes(key)
-    and not (@last_wanted is some(last) and last.precedes(key, Place { page, slot }, @direction))
+    and @course.includes(key, Place { page, slot })
+    and not (@last_wanted is some(last)
+      and last.precedes(key, Place { page, slot }, @course.direction))
 }
 
 // Each is a row of the page, and comes after the one before it.
@@ -147,10 +150,12 @@ fn damaged_row(page: Size) -> Damaged { Damaged { what: "a row of page {page}" }
 inline fn Matcher.confirms(self, key: [u8], place: Place) -> Bool {
   claim result
     == (@range.includes(key)
-      and not (@last_wanted is some(last) and last.precedes(key, place, @direction)))
+      and @course.includes(key, place)
+      and not (@last_wanted is some(last) and last.precedes(key, place, @course.direction)))
 
   (0 < keys.word_of(key) -% @window.low < @window.width or @range.has(key))
-    and not (@last_wanted is some(last) and last.is_before(key, place, @direction))
+    and @course.has(key, place)
+    and not (@last_wanted is some(last) and last.is_before(key, place, @course.direction))
 }
 
 // Replaces `matches` with the page's rows that match.

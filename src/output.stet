@@ -2,12 +2,14 @@
 import io
 import ./buffers { Buffer }
 import ./csv_output
+import ./entries { Entry }
 import ./schema { Column }
 
 // `compare` only counts the rows.
 pub type Output = csv | count
 
-pub data Lines { count: Size = 0, text: Buffer = Buffer() }
+// In a sorted scan, `last` is the entry of the last line's row.
+pub data Lines { count: Size = 0, text: Buffer = Buffer(), last: Entry? = none }
 
 pub inline fn Lines.add(edit self, output: Output, columns: [Column], row: [u8]) {
   if output is :csv { csv_output.add_line(edit @text, columns, row) }
@@ -21,4 +23,15 @@ pub fn Lines.print(self) {
   } else if @text.size > 0 {
     Stdout.write(@text.contents())
   }
+}
+
+// What's left to know of some lines, once they've been printed.
+pub data Tally { count: Size = 0, last: Entry? = none }
+
+pub fn Tally.add(edit self, lines: Lines) {
+  claim @count == old @count + lines.count
+  claim @last == if lines.last is none { old @last } else { lines.last }
+
+  @count += lines.count
+  if lines.last is not none { @last = lines.last }
 }

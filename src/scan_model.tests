@@ -6,6 +6,7 @@ import random { Rng }
 import system { FakeDisk, FakeStdout, OpenFile }
 import unix { FakeProcess }
 import ./conditions { Condition, Operator }
+import ./entries { Direction, Entry }
 import ./holding { Space }
 import ./pages
 import ./report
@@ -51,8 +52,13 @@ fn number_of(edit rng: Rng) -> Int {
 // Makes the table by inserts of these sizes, and returns its rows.
 fn grow_table(sizes: [Int], names: [Names], edit rng: Rng) -> List<Row> {
   storage.create("table", Layout { columns, indexed: [1, 2], page_size })
-  space = Space { memory: [0, 1 << 20][rng.below(2)], spill_folder: "table", piece_bytes: 320 }
   var rows = List<Row>()
+  add_rows(edit rows, sizes, names, edit rng)
+  rows
+}
+
+fn add_rows(edit rows: List<Row>, sizes: [Int], names: [Names], edit rng: Rng) {
+  space = Space { memory: [0, 1 << 20][rng.below(2)], spill_folder: "table", piece_bytes: 320 }
   for size in sizes {
     var insert = storage.begin_insert("table", space)
     for _ in 0..size {
@@ -64,8 +70,6 @@ fn grow_table(sizes: [Int], names: [Names], edit rng: Rng) -> List<Row> {
 
     insert.commit()
   }
-
-  rows
 }
 
 // Compares one of a row's cells with the same one of `other`.
@@ -175,7 +179,7 @@ fn check_reads(method: Method, source: Table, work: Work, pages_read: [Int]) {
   }
 }
 
-fn printed(method: Method, source: Table, query: Query, space: Space) -> List<Text> {
+fn scanned(method: Method, source: Table, query: Query, space: Space) -> (List<Text>, Work) {
   (start, reads_before) = (Stdout.out.size, PagesRead.note.calls.size)
   watcher = PageWatcher { stamp: source.catalog.rows_stamp }
   work = with Disk = watcher { scans.run(method, source, query, space, :csv) }
@@ -187,7 +191,19 @@ fn printed(method: Method, source: Table, query: Query, space: Space) -> List<Te
   )
   lines = Stdout.out[start..].lines().map(line => line.utf8_lossy())
   expect work.rows == lines.size
-  lines
+  (lines, work)
+}
+
+fn printed(method: Method, source: Table, query: Query, space: Space) -> List<Text> {
+  scanned(method, source, query, space).0
+}
+
+fn any_space(edit rng: Rng) -> Space {
+  Space {
+    memory: [0, 700, 1 << 20][rng.below(3)],
+    spill_folder: "table",
+    piece_bytes: [32, 320, 4096][rng.below(3)],
+  }
 }
 
 fn check_searches(rows: [Row], names: [Names], edit rng: Rng) {
@@ -202,12 +218,7 @@ fn check_searches(rows: [Row], names: [Names], edit rng: Rng) {
 
     expected = search.expected(rows)
     limit = rng.below(expected.size + 2)
-    space = Space {
-      memory: [0, 700, 1 << 20][rng.below(3)],
-      spill_folder: "table",
-      piece_bytes: [32, 320, 4096][rng.below(3)],
-    }
-
+    space = any_space(edit rng)
     for method in Method.all {
       expect printed(method, source, search.query(true, none), space) == expected
       expect printed(method, source, search.query(true, limit), space)
@@ -242,4 +253,78 @@ test "so it does when both of an index's trees have the same kind of keys" {
   catalog = source.catalog
   expect catalog.base?.row_count == 300 and catalog.trees.all(tree => tree.levels > 1)
   check_searches(rows, [names], edit rng)
+}
+
+// The model of a screen: the matching lines that come after the marked one, among all of the rows.
+fn Search.expected_after(self, rows: [Row], direction: Direction, marked: Text?) -> List<Text> {
+  var all = Search { is_by_name: @is_by_name, from: none, to: none }.expected(rows)
+  if direction is :descending { all.reverse() }
+  start = marked.map(line => 1 + (all.find(line) else panic("the marked row is there"))) else 0
+  matching = Set.of(@expected(rows))
+  all[start..].filter(line => matching.has(line))
+}
+
+// Pages to the end of a list, with any method, limit and memory, and with inserts in between.
+// `next_search` gives each screen's search. Returns all of the lines.
+fn page_through(
+  edit rows: List<Row>,
+  names: [Names],
+  direction: Direction,
+  edit rng: Rng,
+  next_search: fn() -> Search,
+) -> List<Text> {
+  var shown = List<Text>(), after: Entry? = none
+  loop {
+    search = next_search()
+    limit = if rng.below(20) == 0 { none } else { some(Size(1 + rng.below(30))) }
+    query = Query { ..search.query(true, limit), direction, after }
+    method = Method.all[rng.below(3)]
+    (lines, work) = scanned(method, storage.open("table"), query, any_space(edit rng))
+    expected = search.expected_after(rows, direction, shown.last())
+    expect lines == expected.first_items(limit else expected.size)
+    expect (work.last_printed is none) == lines.is_empty()
+    if lines.is_empty() { return shown }
+
+    shown.extend(lines)
+    after = work.last_printed
+    if rng.below(3) == 0 { add_rows(edit rows, [rng.below(20)], names, edit rng) }
+  }
+}
+
+fn any_search(is_by_name: Bool, rows: [Row], names: [Names], edit rng: Rng) -> Search {
+  Search {
+    is_by_name,
+    from: if rng.below(2) == 0 { none } else { any_end(names, edit rng) },
+    to: if rng.below(2) == 0 { none } else { any_end(names, edit rng) },
+    tests: if rng.below(2) == 0 { [] } else { any_tests(rows, edit rng) },
+  }
+}
+
+test "paging gives each row that was there once, in order, whatever is inserted" (
+  inserts: Inserts,
+  names: Names,
+  is_by_name: Bool,
+  direction: Direction,
+  seed: Int,
+) {
+  var rng = random.new(seed)
+  var rows = grow_table(inserts.map(size => Int(size)), [names], edit rng)
+  search = any_search(is_by_name, rows, [names], edit rng)
+  var at_first = search.expected(rows)
+  if direction is :descending { at_first.reverse() }
+
+  shown = page_through(edit rows, [names], direction, edit rng, () => copy search)
+  was_there = Set.of(at_first)
+  expect shown.filter(line => was_there.has(line)) == at_first
+  expect Set.of(shown).size == shown.size
+}
+
+test "the range and the conditions may change between screens" {
+  (names, direction, is_by_name) = (each(Names.all), each(Direction.all), each(true, false))
+  var rng = random.new(Int(names)), search_rng = random.new(Int(names) + 100)
+  var rows = grow_table([300, 40], [names], edit rng)
+  first_rows = copy rows
+  _ = page_through(edit rows, [names], direction, edit rng, () => {
+    any_search(is_by_name, first_rows, [names], edit search_rng)
+  })
 }

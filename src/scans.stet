@@ -5,12 +5,12 @@ import ./conditions { Condition }
 import ./entries { Course, Direction, Entry, Place }
 import ./holding { Holding, Space }
 import ./index_scan
-import ./output { Lines, Output }
+import ./output { Lines, Output, Tally }
 import ./page_map { Run }
 import ./pages { Damaged, Head, Meter }
 import ./records { Item }
 import ./roster { Roster }
-import ./schema { Column, Range }
+import ./schema { Finder, Range }
 import ./sieve { Found, Sieve }
 import ./smooth { Stride }
 import ./storage { Table }
@@ -26,15 +26,18 @@ pub data Query {
   is_sorted: Bool = false,
   limit: Size? = none,
   direction: Direction = :ascending,
+  after: Entry? = none,  // The list goes on just after this entry.
   conditions: List<Condition> = [],
 }
+
+pub fn Query.course(self) -> Course { Course { direction: @direction, after: @after } }
 
 // If so, the index also has entries for rows that won't be printed.
 pub fn Query.is_filtered(self) -> Bool { not @conditions.is_empty() }
 
 // Starts a walk through the list's entries.
 pub fn Query.walk(self, source: Table, edit meter: Meter) -> Walk {
-  source.walk(@column, @range, edit meter, Course { direction: @direction })
+  source.walk(@column, @range, edit meter, @course())
 }
 
 // What a scan has done.
@@ -43,7 +46,15 @@ pub data Work {
   index_reads: Meter = Meter {},
   table_reads: Meter = Meter {},
   spill_traffic: Meter = Meter {},
-  strides: List<Stride> = [],  // Only the smooth scan has any.
+  strides: List<Stride> = [],   // Only the smooth scan has any.
+  last_printed: Entry? = none,  // It's only kept for a sorted scan.
+}
+
+pub fn Work.add(edit self, printed: Tally) {
+  claim @rows == old @rows + printed.count and @strides == old @strides
+
+  @rows += printed.count
+  if printed.last is not none { @last_printed = printed.last }
 }
 
 // The index has an entry that the table's rows don't bear out.
@@ -102,6 +113,9 @@ pub fn Scan.read_pages(edit self, first: Size, end: Size) -> Found {
     var found = @sieve.read(@source, stretch, @space, @room())
     @head.transfer(stretch.first, found.pages, edit @work.table_reads)
     @work.rows += found.printed
+
+    // A sorted scan holds every row but the one that the index pointed to.
+    if @sieve.query.is_sorted and found.printed > 0 { @work.last_printed = @sieve.pointed_to }
     for batch in take found.held.take() { @held_rows.push(batch) }
     all.add(found)
     if @is_over() { break }
@@ -115,7 +129,7 @@ pub fn Scan.read_pages(edit self, first: Size, end: Size) -> Found {
 pub fn Scan.release_due(edit self, until: Entry?, due: Roster) {
   claim if succeeds and not (old @sieve).query.is_filtered() { Roster.finish returned _ }
 
-  (output, columns, page_size) = (@sieve.output, @source.columns(), @source.page_size())
+  page_size = @source.page_size()
   (direction, is_filtered) = (@sieve.query.direction, @sieve.query.is_filtered())
   bound = until.map(entry => {
     var record = Buffer()
@@ -124,11 +138,11 @@ pub fn Scan.release_due(edit self, until: Entry?, due: Roster) {
   })
 
   printed = {
-    (done, count) = @held_rows.release(
+    (done, tally) = @held_rows.release(
       bound,
       @room(),
-      (Size(0), Size(0)),
-      (bytes, order) => (lines_of(bytes, order, output, columns), roster_of(bytes, order)),
+      (Size(0), Tally {}),
+      (bytes, order) => (lines_of(bytes, order, @source, @sieve), roster_of(bytes, order)),
       (edit so_far, take slice) => {
         // No row is printed until it's been compared with its entry.
         claim before Lines.print(lines) {
@@ -151,41 +165,53 @@ pub fn Scan.release_due(edit self, until: Entry?, due: Roster) {
         }
 
         slice.0.print()
-        so_far.1 += slice.0.count
+        so_far.1.add(slice.0)
       },
     )
 
     if not is_filtered { due.finish(done) }
-    count
+    tally
   } catch roster.Mismatch(mismatch) {
     fail stray(Place.at(records.address_for(direction, mismatch.address), page_size))
   }
 
-  @work.rows += printed
-  @failures += due.count - printed
+  @work.add(printed)
+  @failures += due.count - printed.count
 }
 
 // Prints the rows that are still held. Once every page has been read, the index isn't asked.
 pub fn Scan.release_rest(edit self) {
   if @is_over() { return }
-  (output, columns) = (@sieve.output, @source.columns())
-  @work.rows += @held_rows.release(
+  printed = @held_rows.release(
     none,
     @room(),
-    0,
-    (bytes, order) => lines_of(bytes, order, output, columns),
-    (edit count, take lines) => {
+    Tally {},
+    (bytes, order) => lines_of(bytes, order, @source, @sieve),
+    (edit tally, take lines) => {
       lines.print()
-      count += lines.count
+      tally.add(lines)
     },
   )
+
+  @work.add(printed)
 }
 
-fn lines_of(bytes: [u8], order: [Item], output: Output, columns: [Column]) -> Lines {
+fn lines_of(bytes: [u8], order: [Item], source: Table, asked: Sieve) -> Lines {
+  (output, columns) = (asked.output, source.columns())
   var lines = Lines { text: Buffer(bytes.size) }
   for item in order {
     lines.add(output, columns, records.row_at(bytes, item.start()))
   }
+
+  // A record's own key may have been reversed.
+  lines.last = order.last().map(item => {
+    row = records.row_at(bytes, item.start())
+    address = records.address_for(asked.query.direction, records.address_at(bytes, item.start()))
+    Entry {
+      key: Finder(columns, asked.query.column).cell_in(row) else panic("a held row has a key"),
+      place: Place.at(address, source.page_size()),
+    }
+  })
 
   lines
 }

@@ -293,6 +293,18 @@ test "under a limit, each row that fails makes four more count" {
   }
 }
 
+test "rows that aren't after the mark don't count for the run length" {
+  keys = patchy_keys(each(0..4), 6)
+  source = table_of(keys)
+  direction = each(Direction.all)
+  var ids = expected_ids(keys, 0, 9)
+  if direction is :descending { ids.reverse() }
+  query = Query { ..query_of(0, 9, is_sorted: true), direction }
+  after = scanned(:index, source, Query { ..query, limit: ids.size / 2 }, 0).1.last_printed
+  strides = scanned(:smooth, source, Query { ..query, after }, 0).1.strides
+  expect strides == expected_strides(ids[ids.size / 2..], source.page_count())
+}
+
 test "the index scan reads as far as the last row that a limit allows, and each page in one go" {
   query = Query { ..with_ids(query_of(none, none), :at_least, 10), limit: 3 }
   (ids, work) = scanned(:index, table_of(List.filled(40, 0)), query, 0)

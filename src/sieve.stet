@@ -140,7 +140,7 @@ fn Sieve.sift(self, source: Table, piece: Run, space: Space, room: Size?) -> (Fo
   claim before Matcher.list_matches(matcher, page, _, _) {
     page == piece.first + Matcher.list_matches.calls.size
       and matcher.range == @query.range
-      and matcher.direction == @query.direction
+      and matcher.course == @query.course()
       and matcher.last_wanted == @last_wanted()
       and matcher.finder == Finder(source.columns(), @query.column)
   }

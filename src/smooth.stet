@@ -160,10 +160,11 @@ pub fn follow_index(edit scan: Scan) {
   // Anything else that it reads is a node of the index, or a spill.
   claim never uses files except [Scan.read_pages, pages.read_block, holding.Holding.release]
 
-  // It follows the index of the query's column, over the query's range, in its direction.
+  // It follows the index of the query's column, over the query's range, in its direction
+  // and from its mark.
   spec asked = (old scan.sieve).query
   claim before Table.walk(_, column, range, _, course) {
-    column == asked.column and range == asked.range and course.direction == asked.direction
+    column == asked.column and range == asked.range and course == asked.course()
   }
 
   claim never uses Walk.next except [next_unread, Scout.advance]

@@ -5,6 +5,7 @@ import csv
 import file_changes
 import io
 import system
+import ./bookmark
 import ./conditions { Condition }
 import ./csv_input
 import ./holding { Space }
@@ -49,11 +50,12 @@ data Search {
   conditions: List<Text>,  // only match rows that pass this, as in album=7, with = != < <= > >=
   sorted: Bool,  // return the rows in the column's order
   descending: Bool,  // return them in the reverse of that order
+  bookmark: cli.File?,  // go on after the row that this file marks, where scan then marks its last
   limit: Size?,  // stop after this many rows
   memory: Size = default_memory,  // the bytes for held rows, beyond which they spill to $TMPDIR
 }
 
-fn Search.is_sorted(self) -> Bool { @sorted or @descending }
+fn Search.is_sorted(self) -> Bool { @sorted or @descending or @bookmark is not none }
 
 data Scan {
   method: Method = :smooth,  // how to find the rows
@@ -71,7 +73,7 @@ Create is cli.Cli { index as "--index COLUMN", page_size as "--page-size BYTES" 
 
 Search is cli.Cli {
   from as "--from VALUE", to as "--to VALUE", conditions as "--where CONDITION"
-  limit as "--limit ROWS", memory as "--memory BYTES"
+  limit as "--limit ROWS", memory as "--memory BYTES", bookmark as "--bookmark FILE"
 }
 
 Scan is cli.Cli { method as "--method" }
@@ -147,7 +149,7 @@ fn query_of(source: Table, name: Str, search: Search) -> Query {
     to: search.to.map(text => source.columns()[column].cell_of(text)),
   }
 
-  Query {
+  var query = Query {
     column,
     range,
     is_sorted: search.is_sorted(),
@@ -155,6 +157,9 @@ fn query_of(source: Table, name: Str, search: Search) -> Query {
     direction: if search.descending { :descending } else { :ascending },
     conditions: search.conditions.map(text => condition_of(text, source.columns())),
   }
+
+  if search.bookmark is some(file) { query.after = bookmark.load(file.path(), source, query) }
+  query
 }
 
 // Also keeps a sort with very little memory on one core. Its pieces are too small to gain from
@@ -178,19 +183,33 @@ fn csv_line(cells: [Text]) -> Text {
 fn scan(folder: Path, column: Str, search: Search, method: Method) {
   claim statistics.load never called
 
+  // The bookmark only moves once all of the output is written, and to the last row that was.
+  claim before bookmark.save(_, _, _, marked) {
+    io.with_stdout returned _ and any scans.run returned work { work.last_printed == marked }
+  }
+
+  claim if fails { bookmark.save never returned _ }
+
   source = storage.open(folder)
   query = query_of(source, column, search)
 
   // A missing index is refused before the header is printed.
   if method is not :table { _ = source.index_of(query.column) }
+  var work = scans.Work {}
   io.with_stdout(print => {
     print(csv_line(source.columns().map(each_column => each_column.name)))
-    _ = scans.run(method, source, query, make_space(search), :csv)
+    work = scans.run(method, source, query, make_space(search), :csv)
   })
+
+  if search.bookmark is some(file) and work.last_printed is some(last) {
+    bookmark.save(file.path(), source, query, last)
+  }
 }
 
 // The scans share one open table, so they see the same rows even if an insert lands meanwhile.
 fn compare(folder: Path, column: Str, search: Search, options: Compare) {
+  claim io.save never called
+
   source = storage.open(folder)
   query = query_of(source, column, search)
   space = make_space(search)

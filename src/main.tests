@@ -2,7 +2,7 @@
 import sim
 import server/scenarios {
   CommandResult, check_all_or_nothing, check_concurrent, main_host, power_loss, read_file,
-  read_file_bytes, run_command, set_disk_fault, start_command, write_file,
+  read_file_bytes, remove_file, run_command, set_disk_fault, start_command, write_file,
 }
 
 const media_csv = """
@@ -551,5 +551,102 @@ test "a table from the second release can be read, and its next row gets it a st
     expect ids_of(scan) == "4 34 64 71 17 47 9"
     expect read_file_bytes("photos/indexes-70.pace") is none
     expect read_file_bytes("photos/indexes-75.pace") is not none
+  })
+}
+
+const photos_header = "id,title,album,taken\n"
+
+fn photo_lines(lines: [Str]) -> Text { photos_header + lines.map(line => "{line}\n").join("") }
+
+test "an album can be paged through, newest first, while photos are added" with scenarios {
+  (beach, cake, dog) = ("1,beach.jpg,7,100", "2,cake.jpg,3,300", "3,dog.jpg,7,200")
+  (eve, fog, gate) = ("4,eve.jpg,7,300", "5,fog.jpg,7,200", "6,gate.jpg,7,200")
+  (hill, ice, jam) = ("7,hill.jpg,3,200", "8,ice.jpg,7,200", "9,jam.jpg,7,150")
+  with_media(() => {
+    expect output_of("create photos id:int title:text album:int taken:int --index taken") == ""
+    expect output_of("insert photos", photo_lines([beach, cake, dog, eve, fog, gate, hill]))
+      == "inserted 7 rows\n"
+    next = "scan photos taken --descending --where album=7 --bookmark next.txt"
+    expect output_of("{next} --limit 2") == photo_lines([eve, gate])
+    expect output_of("insert photos", photo_lines([ice, jam, "10,kite.jpg,7,400"]))
+      == "inserted 3 rows\n"
+    expect output_of("{next} --limit 3 --method table") == photo_lines([fog, dog, jam])
+    expect run_command("scan photos taken --where album=7 --bookmark next.txt --limit 3")
+      == refusal(1, "the bookmark in next.txt is for the other direction")
+    expect output_of("{next} --limit 3 --method index") == photo_lines([beach])
+
+    conditions = "--where title>=dog.jpg --where album!=3 --where id<9"
+    expect output_of("scan photos taken --from 150 --to 300 --descending {conditions} --memory 0")
+      == photo_lines([eve, ice, gate, fog, dog])
+  })
+}
+
+const next_screen = "scan media year --bookmark next --limit 2"
+
+test "a bookmark only moves when a scan prints a row" with scenarios {
+  with_media(() => {
+    expect ids_of("scan media year --bookmark next --limit 0") == "" and read_file("next") is none
+    write_file("next", "")
+    expect ids_of(next_screen) == "5 2"
+    mark = read_file("next")
+    expect ids_of("{next_screen} --where id<0") == ""
+    expect output_of("compare media year --bookmark next").lines()[1].starts_with("smooth     4")
+    expect read_file("next") == mark
+
+    expect ids_of("scan media year --bookmark next") == "4 1 6 3"
+    expect ids_of(next_screen) == ""
+    _ = output_of("insert media more.csv")
+    expect ids_of(next_screen) == "9"
+    remove_file("next")
+    expect ids_of(next_screen) == "5 2"
+  })
+}
+
+test "a bookmark doesn't change the statistics' guess" with scenarios {
+  with_media(() => {
+    _ = output_of("analyze media")
+    _ = output_of(next_screen)
+    expect guess_of("compare media year --bookmark next") == guess_of("compare media year")
+  })
+}
+
+test "a mark that's damaged, or from another list, is refused and kept" with scenarios {
+  command = each("scan", "compare")
+  with_media(() => {
+    _ = output_of("create twin id:int title:text year:int --index year --page-size 80")
+    _ = output_of("insert twin media.csv")
+    _ = output_of(next_screen)
+    mark = read_file("next") else panic("the scan saved a mark")
+    for (list, contents, fault) in [
+      ("twin year", mark[..], "is from another table"),
+      ("media id", mark[..], "is for another column"),
+      ("media year --descending", mark[..], "is for the other direction"),
+      ("media year", mark[1..], "is damaged"),
+      ("media year --limit 0", "\n", "is damaged"),
+    ] {
+      write_file("next", contents)
+      expect run_command("{command} {list} --bookmark next")
+        == refusal(1, "the bookmark in next {fault}")
+      expect read_file("next") == contents
+    }
+  })
+}
+
+test "an early release's table keeps its marks as it grows, and refuses another's" with scenarios {
+  with_media(() => {
+    for folder in ["ours", "theirs"] {
+      _ = output_of("create {folder} id:int")
+      for (name, contents) in second_release { write_file("{folder}/{name}", contents) }
+    }
+
+    next = "year --descending --bookmark next --limit 3"
+    expect ids_of("scan ours {next}") == "47 17 71"
+    _ = output_of("insert ours more.csv")
+    expect ids_of("scan ours {next}") == "64 34 4"
+
+    remove_file("next")
+    expect ids_of("scan ours year --descending --bookmark next --limit 1") == "9"
+    expect run_command("scan theirs {next}")
+      == refusal(1, "the bookmark in next is from another table")
   })
 }

@@ -50,8 +50,8 @@ None.
 - A mark that's damaged, or from another table, column or direction, exits with 1, prints nothing,
   and names its file.
 - `scan` replaces the mark once all its output is written, unless it printed no row. If it can't, it
-  exits with 1 and the file stays as it was. Once the new mark is in place it exits with 0, even if
-  the folder's sync fails. `compare` never writes a mark.
+  exits with 1 and the file stays as it was. If the last sync fails, it puts the old mark back. If
+  it can't do that either, the new one stands and it exits with 0. `compare` never writes a mark.
 - Scans that share a bookmark's file don't wait for each other, so they may print the same screen.
 - With `--limit 20`, on the demo's 2,000,000 media and 1,000,000 places, the smooth scan costs at
   most 1,000 for any screen without conditions, 4,000 for the newest photos in album 8, and three

@@ -56,6 +56,11 @@ fn could_have(source: Table, column: Size, marked: Entry) -> Bool {
   walk.next(source.index_files, edit reads) == marked
 }
 
+// Returns none if the file is missing. A key fits in a page, so no mark is as long as two.
+fn contents_of(path: Path, source: Table) -> List<u8>? {
+  io.read(path, 2 * source.page_size() + 256) catch io.Error { reason: :missing, .. } { none }
+}
+
 // Returns the entry that the query's list goes on after, or none if it starts at its top.
 pub fn load(path: Path, source: Table, query: Query) -> Entry? {
   claim never uses files except [files.read]
@@ -67,11 +72,7 @@ pub fn load(path: Path, source: Table, query: Query) -> Entry? {
     }
   }
 
-  // A key fits in a page, so no mark is this long.
-  line = io.read(path, 2 * source.page_size() + 256) catch io.Error { reason: :missing, .. } {
-    return none
-  }
-
+  line = contents_of(path, source) else return none
   if line.is_empty() { return none }
   file = "{path}"
   mark = Mark.parse(line) else fail Unusable { file, fault: :damaged }
@@ -83,7 +84,8 @@ pub fn load(path: Path, source: Table, query: Query) -> Entry? {
   entry
 }
 
-// Replaces the file with a mark for this row of the query's list.
+// Replaces the file with a mark for this row of the query's list. If this fails, the file is as it
+// was, so someone who throws the screen away and tries again misses no row.
 pub fn save(path: Path, source: Table, query: Query, last: Entry) {
   line = Mark {
     table: identity_of(source),
@@ -94,12 +96,19 @@ pub fn save(path: Path, source: Table, query: Query, last: Entry) {
     slot: u32(last.place.slot),
   }.line()
 
-  // The last sync can fail with the new mark in place. If that counted as a failure, someone who
-  // threw the screen away and tried again would miss its rows.
+  before = contents_of(path, source)
   io.save(path, line) catch e {
-    now = io.read(path, line.size) catch _ { fail e }
-    if now != line.bytes { fail e }
+    // The last sync can fail with the new mark in place. If that can't be undone, it has to stand.
+    if contents_of(path, source) == line.bytes {
+      put_back(path, before) catch _ {}
+    }
+
+    if contents_of(path, source) != line.bytes { fail e }
   }
+}
+
+fn put_back(path: Path, contents: List<u8>?) {
+  if contents is some(line) { io.save(path, line) } else { io.remove(path) }
 }
 
 test "a mark is one line that fits in a link, and reads back" (mark: Mark) {

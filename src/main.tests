@@ -650,3 +650,111 @@ test "an early release's table keeps its marks as it grows, and refuses another'
       == refusal(1, "the bookmark in next is from another table")
   })
 }
+
+const spilling_screen =
+  "scan media year --descending --where id!=3 --bookmark next --limit 30 --memory 0"
+
+// A list's second screen, and the marks from before and after it.
+data Screen { output: Text, before: Text, after: Text }
+
+// Leaves the bookmark just before that screen.
+fn second_screen() -> Screen {
+  _ = output_of(spilling_screen)
+  before = read_file("next") else panic("the scan saved a mark")
+  output = output_of(spilling_screen)
+  after = read_file("next") else panic("the scan saved a mark")
+  write_file("next", before)
+  Screen { output, before, after }
+}
+
+// However the scan ended, the mark has only moved if the screen was printed whole.
+fn Screen.check_nothing_is_missed(self, outcome: CommandResult) {
+  expect @output.starts_with(outcome.stdout)
+  expect read_file("next") == @before or (read_file("next") == @after and outcome.stdout == @output)
+}
+
+fn Screen.check_exit_code(self, outcome: CommandResult) {
+  if outcome.exit_code == 0 { expect read_file("next") == @after }
+  if outcome.exit_code == 1 { expect read_file("next") == @before }
+}
+
+test "whichever call to the disk fails, the bookmark moves just if the scan succeeds"
+    with scenarios {
+  set_time_limit(120s)
+  call_count = 130
+  call = each(0..call_count)
+  with_large_media(() => {
+    screen = second_screen()
+    main_host().edit_disk(disk => { disk.failing_calls = [call] })
+    outcome = run_command(spilling_screen)
+    unmet = main_host().edit_disk(disk => replace(edit disk.failing_calls, []))
+    if call == call_count - 1 { expect not unmet.is_empty() }  // So no call was left out.
+    expect outcome.exit_code is 0 | 1
+    for is_power_cut in [false, true] {
+      if is_power_cut { power_loss() }
+      screen.check_nothing_is_missed(outcome)
+      screen.check_exit_code(outcome)
+    }
+  })
+}
+
+test "whatever fails or kills a scan, its bookmark doesn't pass a row that wasn't printed"
+    with scenarios {
+  with_large_media(() => {
+    screen = second_screen()
+    outcome = simulate(() => {
+      // After two failed syncs, a power cut can still change which mark is there. So the exit code
+      // is checked before the simulation adds one.
+      ended = run_command(spilling_screen)
+      screen.check_exit_code(ended)
+      ended
+    })
+
+    screen.check_nothing_is_missed(outcome)
+  })
+}
+
+test "a scan that loses its reader keeps its bookmark" with scenarios {
+  with_media(() => {
+    _ = output_of(next_screen)
+    mark = read_file("next")
+    process = start_command(next_screen)
+    process.close_output()
+    expect process.wait_for_exit(1m) == 141 and read_file("next") == mark
+  })
+}
+
+test "a screen that's printed during an insert acts as if it came before or after it"
+    with scenarios {
+  (screen, insert) = ("scan media year --bookmark next --limit 5", "insert media more.csv")
+  (first, second) = each((screen, insert), (insert, screen))
+  with_media(() => check_concurrent(first, second, reads: ["compare media year --bookmark next"]))
+}
+
+test "scans that share a bookmark may repeat a screen, but skip no row" with scenarios {
+  with_media(() => {
+    screens = simulate(only: [], () => {
+      processes = [start_command(next_screen), start_command(next_screen)]
+      processes.map(process => {
+        expect process.wait_for_exit(1m) == 0
+        process.stdout()
+      })
+    })
+
+    shown = screens.join("") + output_of("scan media year --bookmark next")
+    expect Set.of(shown.lines()) == Set.of(media_csv.lines())
+  })
+}
+
+test "if every sync fails from some point on, the exit code still says whether the mark moved"
+    with scenarios {
+  (had_mark, good_syncs, exit_code) = each((false, 0, 1), (false, 1, 1), (true, 0, 1), (true, 1, 0))
+  with_media(() => {
+    if had_mark { _ = output_of(next_screen) }
+    before = read_file("next")
+    set_disk_fault(:error_after(good_syncs), checks_next_run: false)
+    expect run_command(next_screen).exit_code == exit_code
+    set_disk_fault(:ok)
+    expect (read_file("next") == before) == (exit_code == 1)
+  })
+}

@@ -74,6 +74,13 @@ type Takings { lines: Lines, early: Buffer, has_entry: Bool = false }
 
 spec fn taken_count() -> Int { Lines.add.calls.size + records.add_for.calls.size }
 
+spec fn Sieve.passing(self, contents: [u8], matches: [Located]) -> [Located] {
+  matches.filter(row => {
+    contents.slice(Int(row.start), Int(row.end)) is some(cells)
+      and conditions.admit(@query.conditions, cells)
+  })
+}
+
 // Takes those of a page's matches that pass the conditions, until there are `room` lines.
 inline fn Sieve.take_matches(
   self,
@@ -86,7 +93,7 @@ inline fn Sieve.take_matches(
   edit takings: Takings,
 ) {
   // Each of those in turn is either printed or held, and no other.
-  spec passing = matches.filter(next => conditions.admit(@query.conditions, next.row_in(contents)))
+  spec passing = @passing(contents, matches)
   claim before Lines.add(_, _, _, row) {
     passing.get(taken_count()) is some(next)
       and row == next.row_in(contents)
@@ -103,7 +110,12 @@ inline fn Sieve.take_matches(
 
   claim if succeeds { taken_count() == passing.size or takings.lines.count == room }
 
-  for located in matches {
+  for done, located in matches {
+    invariant taken_count() == @passing(contents, matches[..done]).size
+
+    prove @passing(contents, matches)
+      == @passing(contents, matches[..done]) + @passing(contents, matches[done..])
+
     (row, place) = (located.row_in(contents), located.place_on(page))
     var is_early = @query.is_sorted
     if @pointed_to is some(entry) and entry.place == place {

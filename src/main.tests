@@ -532,6 +532,9 @@ test "a table from the first release can be read, and can grow" with scenarios {
     _ = output_of("insert photos more.csv")
     expect ids_of("scan photos year --from 2028 --sorted") == "4 34 64 17 47 77 9"
     expect ids_of("scan photos title --sorted").words().count() == 83
+
+    next = "scan photos year --from 2028 --descending --bookmark next --limit 3"
+    expect [ids_of(next), ids_of(next), ids_of(next)] == ["9 77 47", "17 64 34", "4"]
   })
 }
 
@@ -599,6 +602,16 @@ test "a bookmark only moves when a scan prints a row" with scenarios {
     expect ids_of(next_screen) == "9"
     remove_file("next")
     expect ids_of(next_screen) == "5 2"
+  })
+}
+
+test "a table scan can page by a column with no index, and a key as long as a page" with scenarios {
+  with_media(() => {
+    long = "x".repeat(8000)
+    _ = output_of("create notes id:int note:text")
+    _ = output_of("insert notes", "id,note\n1,{long}\n2,\n3,{long}\n4,\n")
+    next = "scan notes note --method table --descending --bookmark next --limit 1"
+    expect List.filled_by(5, _ => ids_of(next)) == ["3", "1", "4", "2", ""]
   })
 }
 

@@ -79,6 +79,16 @@ everything() {
   for column in city visits; do pace scan "$db/places" $column "$@"; done
 }
 
+# Pages through a few lists, newest first.
+screens() {
+  for list in "media taken" "media taken --where album=8" "places city --where visits>50000"; do
+    rm -f "$folder/mark"
+    for screen in $(seq 1 15); do
+      pace scan "$db"/$list --descending --limit 20 --bookmark "$folder/mark"
+    done
+  done
+}
+
 total=0
 part() {
   name=$1
@@ -108,4 +118,6 @@ part all-sorted everything --sorted
 part all-sorted-1MB everything --sorted --memory 1000000
 part compare ranges compare
 part compare-sorted ranges compare --sorted
+part screens screens
+part ranges-descending ranges scan --descending --where 'id!=1'
 if [ "$mode" != memory ]; then printf '%-18s %6d\n' total "$total"; fi

@@ -59,7 +59,8 @@ inline fn row_at(contents: [u8], place: Place, edit spans: List<Span>) -> [u8] {
 
 fn Lookups.fetch(self, source: Table, query: Query, output: Output) -> Lines {
   var lines = Lines {}, spans = List<Span>(), reader = source.page_reader()
-  var last: Stored? = none
+  is_filtered = query.is_filtered()
+  var last: Stored? = if is_filtered { none } else { @entries.last() }
   finder = Finder(source.columns(), query.column)
   for on_page in @entries.chunks_by(entry => entry.place.page) {
     first = on_page[0].place
@@ -69,9 +70,12 @@ fn Lookups.fetch(self, source: Table, query: Query, output: Output) -> Lines {
       for entry in on_page {
         row = row_at(contents, entry.place, edit spans)
         if finder.cell_in(row) != entry.key_in(@keys.contents()) { fail scans.stray(entry.place) }
-        if not conditions.are_met(query.conditions, row) { continue }
+        if is_filtered {
+          if not conditions.are_met(query.conditions, row) { continue }
+          last = entry
+        }
+
         lines.add(output, source.columns(), row)
-        last = entry
       }
     })
   }

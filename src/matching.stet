@@ -150,11 +150,9 @@ fn damaged_row(page: Size) -> Damaged { Damaged { what: "a row of page {page}" }
 inline fn Matcher.confirms(self, key: [u8], place: Place) -> Bool {
   claim result
     == (@range.includes(key)
-      and @course.includes(key, place)
       and not (@last_wanted is some(last) and last.precedes(key, place, @course.direction)))
 
   (0 < keys.word_of(key) -% @window.low < @window.width or @range.has(key))
-    and @course.has(key, place)
     and not (@last_wanted is some(last) and last.is_before(key, place, @course.direction))
 }
 
@@ -171,6 +169,12 @@ pub fn Matcher.list_matches(self, page: Size, contents: [u8], edit matches: List
   @list_candidates(page, contents, edit matches)
   matches.retain(row => {
     @finder.cell_in(row.row_in(contents)) is some(key) and @confirms(key, row.place_on(page))
+  })
+
+  // This is a pass of its own, so that a scan with no mark doesn't pay for it on each row.
+  if @course.after is none { return }
+  matches.retain(row => {
+    @finder.cell_in(row.row_in(contents)) is some(key) and @course.has(key, row.place_on(page))
   })
 }
 

@@ -48,7 +48,7 @@ None.
 - A bookmark's file that's missing or has no bytes starts the list at its top. A mark may have a
   line end or none. Anything else is damaged, even a blank line.
 - A mark that's damaged, or from another table, column or direction, exits with 1, prints nothing,
-  and names its file.
+  and names its file. README.md says how far tables are told apart.
 - `scan` replaces the mark once all its output is written, unless it printed no row. If it can't, it
   exits with 1 and the file stays as it was. If the last sync fails, it puts the old mark back. If
   it can't do that either, the new one stands and it exits with 0. `compare` never writes a mark.
@@ -72,7 +72,9 @@ None.
   Their guess only goes by the range, and by the first 256 bytes of a key.
 - In `compare`, a read or write is a seek unless it starts where the last one in that file ended.
   Each spill counts as a file of its own, and its pages count once when they're written and once
-  when they're read. Opening the table is free.
+  when they're read. Opening the table and checking a bookmark are free.
+- A descending walk reads up to 256 KiB of the index ahead, to save seeks, and keeps about 1 MB for
+  it. `compare` counts those pages even if the scan ends before it needs them.
 - After small inserts, an index has a second tree for the latest rows, and `compare` counts the
   pages and seeks of both.
 - `--memory` covers the held rows. Each spill keeps up to one more page in memory, so a

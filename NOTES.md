@@ -30,6 +30,10 @@ None.
 - The smooth scan isn't promised to stay within twice the cost of a plain scan. The rule for the run
   length stays, and so do the ceilings in test/bursts.sh.
 - `--from` and `--to` are both included, and either may be left out.
+- With `--value`, a row is in the range if its cell equals one of the values. Their order and any
+  repeats make no difference, and a single one gives the rows, runs and guess of `--from V --to V`.
+- A value is read as `--from`'s is, whole and untrimmed, and no row need have it. A bad one, or
+  `--value` with `--from` or `--to`, exits with 2 and prints nothing.
 - Integers have 64 bits. Text is UTF-8, and compares by its bytes. There are no nulls.
 - Without `--sorted`, rows come in no promised order, and `--limit` gives any that many of them.
 - `--descending` and `--bookmark` imply `--sorted`. In either direction `--from` is the least value,
@@ -43,8 +47,9 @@ None.
   run.
 - With `--sorted` and `--limit`, only the rows within the limit count as matches for the run length.
   That reaches further along the index as rows fail, by the rule in README.md.
-- A bookmark is a place in the order, and never expires. The range, conditions, limit, memory and
-  method may change between screens. A row that's inserted meanwhile appears if it's after the mark.
+- A bookmark is a place in the order, and never expires. The range or values, conditions, limit,
+  memory and method may change between screens. A row that's inserted meanwhile appears if it's
+  after the mark.
 - A bookmark's file that's missing or has no bytes starts the list at its top. A mark may have a
   line end or none. Anything else is damaged, even a blank line.
 - A mark that's damaged, or from another table, column or direction, exits with 1, prints nothing,
@@ -55,7 +60,11 @@ None.
 - Scans that share a bookmark's file don't wait for each other, so they may print the same screen.
 - With `--limit 20`, on the demo's 2,000,000 media and 1,000,000 places, the smooth scan costs at
   most 1,000 for any screen without conditions, 4,000 for the newest photos in album 8, and three
-  times the table scan if no row passes.
+  times the table scan if no row passes. A value that no row has may add a lookup to that.
+- On those media, inserted at once, the smooth scan reads at most 20 index pages for albums 8 and
+  4000.
+- With or without conditions, the sorted smooth scan stops with an error if the index reaches an
+  entry whose row it hasn't found, with that key and in that place.
 - A run stops short at pages that have been read. If it's dense, the run length grows to twice the
   pages that it did read, or else stays as it is.
 - If `--limit` ends the scan inside a run, `--runs` shows the pages that were read by then, and the
@@ -69,7 +78,7 @@ None.
 - Inserts into one table wait for each other. Scans never wait, and see the table as it was when
   they began.
 - Statistics only change on `analyze`. If they're damaged, `compare` fails until the next one.
-  Their guess only goes by the range, and by the first 256 bytes of a key.
+  Their guess only goes by the range or the values, and by the first 256 bytes of a key.
 - In `compare`, a read or write is a seek unless it starts where the last one in that file ended.
   Each spill counts as a file of its own, and its pages count once when they're written and once
   when they're read. Opening the table and checking a bookmark are free.

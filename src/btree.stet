@@ -108,13 +108,19 @@ pub fn Builder.finish(take self) -> (Tree, Writer) {
 }
 
 // A node of a tree. A leaf's height is 0.
-data Branch { page: Size, height: Size }
+data Branch {
+  page: Size,
+  height: Size,
+  values_before: Size = 0,    // how many of the range's values are less than an earlier node's key
+  follows_gap: Bool = false,  // The walk skips the node before it.
+}
 
 // A leaf that's been read before its turn, and its entries in the walk's order.
 data Leaf { node: List<u8>, stored: List<Stored> }
 
-// What a descending walk has yet to visit. A leaf doesn't say where the one before it starts, so
-// that has to come from the nodes above. In both lists, the last is the next.
+// What a walk has yet to visit, if it's descending or only wants some values. A leaf doesn't say
+// where the one before it starts, or the next with a value, so that has to come from the nodes
+// above. In both lists, the last is the next.
 type Trail { unread: List<Branch> = [], waiting: List<Leaf> = [], leaves_per_read: Size = 1 }
 
 // The entries of one tree whose keys are in a range. An ascending walk only reads a leaf once it's
@@ -131,6 +137,10 @@ type Leaves {
   stored: List<Stored> = [],  // the node's entries
   at: Size = 0,               // the next of those
   trail: Trail = Trail {},
+}
+
+fn Leaves.follows_trail(self) -> Bool {
+  @course.direction is :descending or @range.values is not none
 }
 
 // A node's keys never fall. The builder was given them in that order.
@@ -175,8 +185,8 @@ fn range_end(stored: [Stored], node: [u8], range: Range) -> Size {
   stored.partition_point(entry => not range.ends_before(entry.key_in(node)))
 }
 
-// Goes down to the first leaf that can have one of the walk's entries. A descending walk does that
-// later, as it follows its trail.
+// Goes down to the first leaf that can have one of the walk's entries. A walk that follows a trail
+// does that later.
 fn Tree.leaves(
   self,
   file: io.File,
@@ -194,7 +204,7 @@ fn Tree.leaves(
     leaves_end: @leaves_end,
   }
 
-  if course.direction is :descending and @levels > 0 {
+  if leaves.follows_trail() and @levels > 0 {
     leaves.trail.unread.push(Branch { page: @root, height: Int(@levels) - 1 })
     return leaves
   }
@@ -301,8 +311,8 @@ fn Leaves.cut_to_range(edit self) {
   @stored.truncate(end)
 }
 
-// Does the same as `fill_forward`, from the end of the range to its start.
-fn Leaves.fill_backward(edit self, file: io.File, edit meter: Meter) -> Bool {
+// Does the same as `fill_forward`, with the leaves that the trail leads to.
+fn Leaves.fill_from_trail(edit self, file: io.File, edit meter: Meter) -> Bool {
   claim if succeeds {
     result == @has_next() and (result or (@trail.unread.is_empty() and @trail.waiting.is_empty()))
   }
@@ -315,7 +325,7 @@ fn Leaves.fill_backward(edit self, file: io.File, edit meter: Meter) -> Bool {
     }
 
     next = @trail.unread.last() else return false
-    if next.height > 0 { @open_branch(file, edit meter) } else { @read_back(file, edit meter) }
+    if next.height > 0 { @open_branch(file, edit meter) } else { @read_leaves(file, edit meter) }
     @stored.clear()
   }
 
@@ -329,32 +339,60 @@ fn Leaves.open_branch(edit self, file: io.File, edit meter: Meter) {
   @read_node(file, edit meter)
 
   // The first child that ends beyond the range or the mark may still start before them.
-  marked = @marked_child(branch.height, file, edit meter) else @stored.size
-  last = min(range_end(@stored, @node, @range), marked)
-  for at in @at..min(last + 1, @stored.size) {
-    @trail.unread.push(Branch { page: @stored[at].place.page, height: branch.height - 1 })
+  goes_up = @course.direction is :ascending
+  var first = @at, last = range_end(@stored, @node, @range)
+  if @marked_child(branch.height, file, edit meter) is some(marked) {
+    if goes_up { first = max(first, marked) } else { last = min(last, marked) }
   }
+
+  start = @trail.unread.size
+  var follows_gap = false
+  for at in first..min(last + 1, @stored.size) {
+    var child = Branch { page: @stored[at].place.page, height: branch.height - 1, follows_gap }
+    if @range.values is some(values) {
+      // A tie may go on from one child to the next, so its keys start at the last of the one
+      // before.
+      child.values_before = if at == 0 {
+        branch.values_before
+      } else {
+        values.count_below(@stored[at - 1].key_in(@node))
+      }
+
+      follows_gap = not values.has_any(child.values_before, @stored[at].key_in(@node))
+    }
+
+    if not follows_gap { @trail.unread.push(child) }
+  }
+
+  if goes_up { @trail.unread[start..].reverse() }
 }
 
-// Reads the trail's next leaves in the file's order, and twice as many each time.
-fn Leaves.read_back(edit self, file: io.File, edit meter: Meter) {
-  count = @trail.unread.last_items(@trail.leaves_per_read).count(branch => branch.height == 0)
+// Reads the trail's next leaves in the file's order. Going down, it takes twice as many each time,
+// as long as they're next to each other.
+fn Leaves.read_leaves(edit self, file: io.File, edit meter: Meter) {
+  goes_up = @course.direction is :ascending
+  coming = @trail.unread.last_items(@trail.leaves_per_read)
+  neighbors = coming[(coming.find_last_where(branch => branch.follows_gap) else 0)..]
+  count = neighbors.count(branch => branch.height == 0)
   for leaf in @trail.unread.split_off(@trail.unread.size - count) {
     @next_page = leaf.page
     @read_node(file, edit meter)
     @cut_to_range()
-    if @has_next() {
-      @trail.waiting.push(Leaf { node: @node.take(), stored: @stored[@at..].reversed() })
-    }
+    if not @has_next() { continue }
+    var stored = if goes_up { copy @stored[@at..] } else { @stored[@at..].reversed() }
+    if @range.values is some(values) { stored.retain(entry => values.has(entry.key_in(@node))) }
+    @trail.waiting.push(Leaf { node: @node.take(), stored })
   }
 
+  if goes_up { return }
   @trail.leaves_per_read = min(2 * @trail.leaves_per_read, backward_read_size.ceil_div(@page_size))
 }
 
 fn Leaves.fill(edit self, file: io.File, edit meter: Meter) -> Bool {
-  match @course.direction {
-    :ascending => @fill_forward(file, edit meter)
-    :descending => @fill_backward(file, edit meter)
+  if @follows_trail() {
+    @fill_from_trail(file, edit meter)
+  } else {
+    @fill_forward(file, edit meter)
   }
 }
 

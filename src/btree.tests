@@ -54,6 +54,19 @@ fn entries_in(
   found
 }
 
+fn check_walks(older: Tree, newer: Tree, range: Range, expected: [Entry], marked: Entry?) {
+  var meter = Meter {}
+  expect entries_in(older, newer, range, edit meter) == expected
+  expect entries_in(older, newer, range, edit meter, descending) == expected.reversed()
+
+  // The mark needn't be in the range.
+  mark = marked else return
+  expect entries_in(older, newer, range, edit meter, Course { after: mark })
+    == expected.filter(entry => entry > mark)
+  expect entries_in(older, newer, range, edit meter, Course { ..descending, after: mark })
+    == expected.filter(entry => entry < mark).reversed()
+}
+
 // A key is up to 81 bytes, so some are longer than a page.
 test "a walk finds just the entries in its range" (
   shapes: List<(Digit, Digit)>,
@@ -65,17 +78,39 @@ test "a walk finds just the entries in its range" (
   all_keys = shapes.map(((digit, length)) => List.filled(length * length, u8(digit)))
   (older, newer, all) = save_index(all_keys, older_count % (all_keys.size + 1))
   range = Range { from: from.map(digit => [u8(digit)]), to: to.map(digit => [u8(digit)]) }
-  var meter = Meter {}
   expected = all.filter(entry => range.has(entry.key))
-  expect entries_in(older, newer, range, edit meter) == expected
-  expect entries_in(older, newer, range, edit meter, descending) == expected.reversed()
+  check_walks(older, newer, range, expected, all.get(marked % max(all.size, 1)))
+}
 
-  // The mark needn't be in the range.
-  mark = all.get(marked % max(all.size, 1)) else return
-  expect entries_in(older, newer, range, edit meter, Course { after: mark })
-    == expected.filter(entry => entry > mark)
-  expect entries_in(older, newer, range, edit meter, Course { ..descending, after: mark })
-    == expected.filter(entry => entry < mark).reversed()
+test "or just those of some values" (
+  shapes: List<(Digit, Digit)>,
+  chosen: List<(Digit, Digit)>,
+  picks: List<u8>,
+  older_count: u8,
+  marked: u8,
+) {
+  all_keys = shapes.map(((digit, length)) => List.filled(length * length, u8(digit)))
+  (older, newer, all) = save_index(all_keys, older_count % (all_keys.size + 1))
+  values = chosen.map(((digit, length)) => List.filled(length * length, u8(digit)))
+    + picks.first_items(4).filter_map(pick => all_keys.get(pick % max(all.size, 1)))
+  if values.is_empty() { return }
+  expected = all.filter(entry => values.has(entry.key))
+  check_walks(older, newer, Range.of_values(values), expected, all.get(marked % max(all.size, 1)))
+}
+
+test "any of the values may be a long tie, or a single entry, or missing" {
+  all_keys: List<List<u8>> =
+    List.filled_by(600, at => [u8(if at % 100 == 0 { at / 100 * 2 } else { at % 3 * 4 })])
+  (older, newer, all) = save_index(all_keys, 500)
+  for bits in 1..128 {
+    var values = List<List<u8>>()
+    for bit, key in [u8(0), 2, 3, 4, 6, 8, 10] {
+      if (bits >> bit) % 2 == 1 { values.push([key]) }
+    }
+
+    expected = all.filter(entry => values.has(entry.key))
+    check_walks(older, newer, Range.of_values(values), expected, all[bits * 37 % 600])
+  }
 }
 
 test "equal keys are all found, across many leaves" {
@@ -95,6 +130,36 @@ test "a descending walk reads each node once, and a node's leaves with one seek"
   // It takes three more seeks to work up from reading one leaf at a time.
   node_count = tree.root + 1
   expect meter.pages == node_count and meter.seeks <= 2 * (node_count - tree.leaves_end) + 3
+}
+
+fn key_numbered(number: Int) -> List<u8> { copy u16(number).be_bytes()[..] }
+
+test "a walk skips what's between values, and reads no node twice however many there are" {
+  (tree, empty, all) = save_index(List.filled_by(2000, at => key_numbered(at)), 2000)
+  course = each(Course {}, descending)
+
+  // A value that ends its leaf may go on in the next, which takes a second way down.
+  var few = Meter {}, every = Meter {}
+  far_apart = Range.of_values([5, 1001, 1995].map(number => key_numbered(number)))
+  expect entries_in(tree, empty, far_apart, edit few, course).size == 3
+  expect few.pages <= 1 + 3 * 2 * (Int(tree.levels) - 1) < tree.leaves_end / 10
+
+  each_key = Range.of_values(all.map(entry => entry.key))
+  expect entries_in(tree, empty, each_key, edit every, course).size == 2000
+  expect every.pages == tree.root + 1 and every.seeks <= 2 * (every.pages - tree.leaves_end) + 3
+}
+
+test "a descending walk doesn't read ahead to the next value's leaf" {
+  (tree, empty, _) = save_index(List.filled_by(2000, at => key_numbered(at)), 2000)
+  files = Files { older: io.open("older"), newer: io.open("newer") }
+  values = List.filled_by(50, at => key_numbered(40 * at + 1))
+  var meter = Meter {}
+  var walk = Walk(tree, empty, files, 64, Range.of_values(values), edit meter, descending)
+  for _ in values {
+    before = meter.pages
+    expect walk.next(files, edit meter) is not none
+    expect meter.pages - before <= Int(tree.levels) + 1
+  }
 }
 
 // A node has at most 14 children, so four looks down to a leaf are enough to choose one. The mark

@@ -10,11 +10,12 @@ import ./storage
 // The first eight bytes of the keys in a range are from `low` to `low + width`.
 data Window { low: u64, width: u64 }
 
-// No key in the range is outside the window, and every key that's well inside it is in the range.
+// No key between the range's ends is outside the window, and every key that's well inside it is
+// between them.
 spec fn Window.frames(self, range: Range) -> Bool {
   @low + @width <= u64.max_value() and every key: List<u8> {
-    (not range.includes(key) or @low <= keys.first_word(key) <= @low + @width)
-      and (range.includes(key) or not @low < keys.first_word(key) < @low + @width)
+    (not range.surrounds(key) or @low <= keys.first_word(key) <= @low + @width)
+      and (range.surrounds(key) or not @low < keys.first_word(key) < @low + @width)
   }
 }
 
@@ -24,8 +25,8 @@ fn window_of(range: Range) -> Window {
   low = range.from.map(key => keys.word_of(key)) else 0
   high = range.to.map(key => keys.word_of(key)) else u64.max_value()
   prove every key: List<u8> {
-    (not range.includes(key) or low <= keys.first_word(key) <= high)
-      and (range.includes(key) or not low < keys.first_word(key) < high)
+    (not range.surrounds(key) or low <= keys.first_word(key) <= high)
+      and (range.surrounds(key) or not low < keys.first_word(key) < high)
   } by {
     if range.from is some(from) { keys.words_keep_order(from, key) }
     if range.to is some(to) { keys.words_keep_order(key, to) }
@@ -146,13 +147,13 @@ proof fn no_row_follows(contents: [u8], end: Size) {
 
 fn damaged_row(page: Size) -> Damaged { Damaged { what: "a row of page {page}" } }
 
-// A key's first eight bytes settle whether it's in the range, except at the ends.
+// A key's first eight bytes settle whether it's between the range's ends, unless an end has them.
 inline fn Matcher.confirms(self, key: [u8], place: Place) -> Bool {
   claim result
-    == (@range.includes(key)
+    == (@range.surrounds(key)
       and not (@last_wanted is some(last) and last.precedes(key, place, @course.direction)))
 
-  (0 < keys.word_of(key) -% @window.low < @window.width or @range.has(key))
+  (0 < keys.word_of(key) -% @window.low < @window.width or @range.spans(key))
     and not (@last_wanted is some(last) and last.is_before(key, place, @course.direction))
 }
 
@@ -171,7 +172,12 @@ pub fn Matcher.list_matches(self, page: Size, contents: [u8], edit matches: List
     @finder.cell_in(row.row_in(contents)) is some(key) and @confirms(key, row.place_on(page))
   })
 
-  // This is a pass of its own, so that a scan with no mark doesn't pay for it on each row.
+  // These are passes of their own, so that a scan with no values or no mark doesn't pay for them on
+  // each row.
+  if @range.values is some(values) {
+    matches.retain(row => @finder.cell_in(row.row_in(contents)) is some(key) and values.has(key))
+  }
+
   if @course.after is none { return }
   matches.retain(row => {
     @finder.cell_in(row.row_in(contents)) is some(key) and @course.has(key, row.place_on(page))

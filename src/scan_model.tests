@@ -99,19 +99,32 @@ fn any_tests(rows: [Row], edit rng: Rng) -> List<Test> {
   })
 }
 
-// The rows from one to another, by name or by number, that pass the tests.
-data Search { is_by_name: Bool, from: Row?, to: Row?, tests: List<Test> = [] }
+// The rows from one to another, by name or by number, that pass the tests. If any rows are
+// `chosen`, it's those that are equal to one of them instead.
+data Search {
+  is_by_name: Bool,
+  from: Row?,
+  to: Row?,
+  chosen: List<Row> = [],
+  tests: List<Test> = [],
+}
 
 fn Search.is_less(self, a: Row, b: Row) -> Bool {
   if @is_by_name { a.name < b.name } else { a.number < b.number }
 }
 
+fn Search.is_in_range(self, row: Row) -> Bool {
+  if @chosen.is_empty() {
+    return not @is_less(row, @from else row) and not @is_less(@to else row, row)
+  }
+
+  @chosen.any(one => if @is_by_name { one.name == row.name } else { one.number == row.number })
+}
+
 // The model: the lines of the rows that match, by key and then as they were inserted.
 fn Search.expected(self, rows: [Row]) -> List<Text> {
   var matching = rows.filter(row => {
-    not @is_less(row, @from else row)
-      and not @is_less(@to else row, row)
-      and @tests.all(each_test => each_test.passes(row))
+    @is_in_range(row) and @tests.all(each_test => each_test.passes(row))
   })
 
   matching.sort_with((a, b) => @is_less(a, b))
@@ -123,7 +136,12 @@ fn Search.cell_of(self, row: Row) -> List<u8> {
 }
 
 fn Search.query(self, is_sorted: Bool, limit: Size?) -> Query {
-  range = Range { from: @from.map(row => @cell_of(row)), to: @to.map(row => @cell_of(row)) }
+  range = if @chosen.is_empty() {
+    Range { from: @from.map(row => @cell_of(row)), to: @to.map(row => @cell_of(row)) }
+  } else {
+    Range.of_values(@chosen.map(row => @cell_of(row)))
+  }
+
   conditions = @tests.map(each_test => each_test.condition())
   Query { column: if @is_by_name { 1 } else { 2 }, range, is_sorted, limit, conditions }
 }
@@ -131,6 +149,13 @@ fn Search.query(self, is_sorted: Bool, limit: Size?) -> Query {
 fn any_end(names: [Names], edit rng: Rng) -> Row? {
   if rng.below(4) == 0 { return none }
   Row { id: 0, name: name_of(names[rng.below(names.size)], edit rng), number: number_of(edit rng) }
+}
+
+// Some of these are in the table, and others needn't be.
+fn any_chosen(rows: [Row], names: [Names], edit rng: Rng) -> List<Row> {
+  List
+    .filled_by(2 + rng.below(8), _ => rng.below(2 * rows.size + 1))
+    .filter_map(at => { rows.get(at) else any_end(names, edit rng) })
 }
 
 port PagesRead {
@@ -208,12 +233,17 @@ fn any_space(edit rng: Rng) -> Space {
 
 fn check_searches(rows: [Row], names: [Names], edit rng: Rng) {
   source = storage.open("table")
-  for turn, is_by_name in [true, true, true, false, true, false] {
+  for turn, is_by_name in [true, true, true, false, true, false, true, false] {
     search = Search {
       is_by_name,
       from: any_end(names, edit rng),
       to: any_end(names, edit rng),
-      tests: if turn < 4 { [] } else { any_tests(rows, edit rng) },
+      chosen: if turn < 6 { [] } else { any_chosen(rows, names, edit rng) },
+      tests: if turn < 4 or (turn >= 6 and rng.below(2) == 0) {
+        []
+      } else {
+        any_tests(rows, edit rng)
+      },
     }
 
     expected = search.expected(rows)
@@ -296,6 +326,7 @@ fn any_search(is_by_name: Bool, rows: [Row], names: [Names], edit rng: Rng) -> S
     is_by_name,
     from: if rng.below(2) == 0 { none } else { any_end(names, edit rng) },
     to: if rng.below(2) == 0 { none } else { any_end(names, edit rng) },
+    chosen: if rng.below(3) == 0 { any_chosen(rows, names, edit rng) } else { [] },
     tests: if rng.below(2) == 0 { [] } else { any_tests(rows, edit rng) },
   }
 }
@@ -319,7 +350,7 @@ test "paging gives each row that was there once, in order, whatever is inserted"
   expect Set.of(shown).size == shown.size
 }
 
-test "the range and the conditions may change between screens" {
+test "the range, the values and the conditions may change between screens" {
   (names, direction, is_by_name) = (each(Names.all), each(Direction.all), each(true, false))
   var rng = random.new(Int(names)), search_rng = random.new(Int(names) + 100)
   var rows = grow_table([300, 40], [names], edit rng)

@@ -305,6 +305,20 @@ test "rows that aren't after the mark don't count for the run length" {
   expect strides == expected_strides(ids[ids.size / 2..], source.page_count())
 }
 
+test "only the rows of the chosen values count for the run length, and not those between them" {
+  keys = patchy_keys(each(0..4), 6)
+  source = table_of(keys)
+  (direction, limit) = (each(Direction.all), each(none, some(Size(20))))
+  var in_range = [1, 4, 8, 30].flat_map(key => expected_ids(keys, key, key))
+  if direction is :descending { in_range.reverse() }
+  range = Range.of_values([30, 4, -1, 8, 1, 4].map(key => key_column.cell_of("{key}")))
+  query = Query { column: 1, range, is_sorted: true, direction, limit }
+  (ids, work) = scanned(:smooth, source, query, 0)
+  expect ids == in_range.first_items(limit else in_range.size)
+  expect choices_in(work.strides)
+    == choices_in(expected_strides(in_range, source.page_count(), limit))
+}
+
 test "the index scan reads as far as the last row that a limit allows, and each page in one go" {
   query = Query { ..with_ids(query_of(none, none), :at_least, 10), limit: 3 }
   (ids, work) = scanned(:index, table_of(List.filled(40, 0)), query, 0)

@@ -6,6 +6,7 @@ import bytes { Bytes }
 import cursor
 import ./buffers
 import ./keys
+import ./values { Values }
 
 pub type Kind = int | text
 pub data Column is Bytes { name: Text, kind: Kind }
@@ -107,11 +108,28 @@ pub inline fn Finder.cell_in(self, row: [u8]) -> [u8]? {
   row[span.start..span.end]
 }
 
-// The cells from `from` to `to`, with both included. An end that's none is open.
-pub data Range { from: List<u8>? = none, to: List<u8>? = none }
+// The cells from `from` to `to`, with both included. An end that's none is open. If there are
+// `values`, it only has those.
+pub data Range { from: List<u8>? = none, to: List<u8>? = none, values: Values? = none }
+
+// The range of just these cells, which may be in any order, and repeated.
+pub fn Range.of_values(take cells: List<List<u8>>) -> Range {
+  require not cells.is_empty()
+  claim every cell: List<u8> { result.includes(cell) == (old cells).has(cell) }
+  claim if (old cells).size == 1 { result == Range { from: (old cells)[0], to: (old cells)[0] } }
+
+  values = Values(cells)
+  sorted = values.in_order()
+  ends = Range { from: sorted[0], to: sorted[sorted.size - 1] }
+  if sorted.size == 1 { ends } else { Range { ..ends, values } }
+}
+
+pub spec fn Range.surrounds(self, cell: [u8]) -> Bool {
+  not (@from is some(from) and cell.less(from)) and not (@to is some(to) and to.less(cell))
+}
 
 pub spec fn Range.includes(self, cell: [u8]) -> Bool {
-  not (@from is some(from) and cell.less(from)) and not (@to is some(to) and to.less(cell))
+  @surrounds(cell) and not (@values is some(values) and not values.includes(cell))
 }
 
 pub fn Range.starts_after(self, cell: [u8]) -> Bool {
@@ -120,8 +138,15 @@ pub fn Range.starts_after(self, cell: [u8]) -> Bool {
 
 pub fn Range.ends_before(self, cell: [u8]) -> Bool { @to is some(to) and keys.is_less(to, cell) }
 
+// Whether the cell is between the ends, even if it's none of the values.
+pub fn Range.spans(self, cell: [u8]) -> Bool {
+  claim result == @surrounds(cell)
+
+  not @starts_after(cell) and not @ends_before(cell)
+}
+
 pub fn Range.has(self, cell: [u8]) -> Bool {
   claim result == @includes(cell)
 
-  not @starts_after(cell) and not @ends_before(cell)
+  @spans(cell) and not (@values is some(values) and not values.has(cell))
 }

@@ -32,6 +32,16 @@ test "a range has both of its ends" (from: i8?, to: i8?, number: i8) {
   expect range.has(size.cell_of("{number}")) == ((from else -128) <= number <= (to else 127))
 }
 
+test "a range of values has those, and no other" (first: i8, others: List<i8>, number: i8) {
+  range = Range.of_values((others + [first]).map(n => size.cell_of("{n}")))
+  expect range.has(size.cell_of("{number}")) == (number == first or others.has(number))
+  expect others.all(n => range.has(size.cell_of("{n}")))
+}
+
+test "one value is the range from it to itself, however often it's given" (cell: List<u8>) {
+  expect Range.of_values(List.filled(each(1, 2), cell)) == Range { from: cell, to: cell }
+}
+
 test "an integer column refuses anything else" {
   expect size.cell_of(each("", "1.5", " 1", "9223372036854775808")) fails BadValue { .. }
 }

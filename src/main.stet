@@ -47,13 +47,14 @@ data Create {
 data Search {
   from: Text?,  // the least value that matches
   to: Text?,  // the greatest value that matches
+  values: List<Text>,  // a value that matches, in place of --from and --to
   conditions: List<Text>,  // only match rows that pass this, as in album=7, with = != < <= > >=
   sorted: Bool,  // return the rows in the column's order
   descending: Bool,  // return them in the reverse of that order
   bookmark: cli.File?,  // go on after the row that this file marks, where scan then marks its last
   limit: Size?,  // stop after this many rows
   memory: Size = default_memory,  // the bytes for held rows, beyond which they spill to $TMPDIR
-}
+} where values.is_empty() or (from is none and to is none), "--value can't go with --from or --to"
 
 fn Search.is_sorted(self) -> Bool { @sorted or @descending or @bookmark is not none }
 
@@ -72,7 +73,8 @@ Command is cli.Cli
 Create is cli.Cli { index as "--index COLUMN", page_size as "--page-size BYTES" }
 
 Search is cli.Cli {
-  from as "--from VALUE", to as "--to VALUE", conditions as "--where CONDITION"
+  from as "--from VALUE", to as "--to VALUE", values as "--value VALUE"
+  conditions as "--where CONDITION"
   limit as "--limit ROWS", memory as "--memory BYTES", bookmark as "--bookmark FILE"
 }
 
@@ -142,16 +144,22 @@ fn condition_of(text: Str, columns: [Column]) -> Condition {
   Condition(columns, position_of(name, columns), operator, value)
 }
 
-fn query_of(source: Table, name: Str, search: Search) -> Query {
-  column = position_of(name, source.columns())
-  range = Range {
-    from: search.from.map(text => source.columns()[column].cell_of(text)),
-    to: search.to.map(text => source.columns()[column].cell_of(text)),
+fn range_of(column: Column, search: Search) -> Range {
+  if not search.values.is_empty() {
+    return Range.of_values(search.values.map(text => column.cell_of(text)))
   }
 
+  Range {
+    from: search.from.map(text => column.cell_of(text)),
+    to: search.to.map(text => column.cell_of(text)),
+  }
+}
+
+fn query_of(source: Table, name: Str, search: Search) -> Query {
+  column = position_of(name, source.columns())
   var query = Query {
     column,
-    range,
+    range: range_of(source.columns()[column], search),
     is_sorted: search.is_sorted(),
     limit: search.limit,
     direction: if search.descending { :descending } else { :ascending },

@@ -128,6 +128,48 @@ test "a condition that makes no sense is refused" with scenarios {
   })
 }
 
+test "a row is in the range if it has one of the values" with scenarios {
+  scan = "scan media --method {each(scans.Method.all).name}"
+  with_media(() => {
+    years = "--value 2024 --value -44 --value 2020 --value 2019 --value +2024"
+    expect id_set_of("{scan} year {years}") == "2 3 4 5"
+    expect ids_of("{scan} year {years} --sorted") == "5 2 4 3"
+    expect ids_of("{scan} year {years} --descending --where id!=4 --limit 2") == "3 2"
+    expect ids_of("{scan} year --value 1 --value 2020 --value 3000") == ""
+    expect ids_of("{scan} title --value Harbo --value Market --value Harbors") == "3"
+  })
+}
+
+test "values alone don't make a list sorted" with scenarios {
+  with_media(() => {
+    expect ids_of("scan media year --value -44 --value 2024 --method table") == "3 5"
+  })
+}
+
+test "a bad value is refused, and so are values with a range" with scenarios {
+  command = "{each("scan", "compare")} media year --value 2019"
+  with_media(() => {
+    expect run_command("{command} --value 7,12")
+      == refusal(2, "expected a 64-bit integer for year, and found \"7,12\"")
+    for rest in ["--value=", "--value ' 7'", "--from 2019", "--to 2019"] {
+      expect run_command("{command} {rest}") is CommandResult { exit_code: 2, stdout: "", .. }
+    }
+
+    expect run_command("{command} --to 2019").stderr.contains("can't go with --from or --to")
+  })
+}
+
+test "a single value gives the rows, runs and guess of a range from it to itself" with scenarios {
+  (column, value) = each(("year", "2019"), ("year", "1999"), ("title", "Holiday"))
+  with_large_media(() => {
+    _ = output_of("analyze media")
+    for command in ["scan media", "compare media --runs", "compare media --descending --limit 3"] {
+      expect output_of("{command} {column} --value {value}")
+        == output_of("{command} {column} --from {value} --to {value}")
+    }
+  })
+}
+
 test "compare prints each method's pages and cost" with scenarios {
   with_media(() => {
     expect output_of("compare media year --from 2019 --runs") == """
@@ -188,6 +230,24 @@ test "long keys don't make the statistics large, and are still expected to match
     expect read_file_bytes("notes/statistics.pace") is some(saved) and saved.size < 2000
     expect guess_of("compare notes note --from {notes[1]} --to {notes[2]}")
       .starts_with("Statistics from 4 rows expect 2 matches")
+  })
+}
+
+test "the guess goes by the values, and counts no sample twice" with scenarios {
+  with_media(() => {
+    _ = output_of("analyze media")
+    expect guess_of("compare media year --value 2024 --value -44 --value 2020 --value 2024")
+      .starts_with("Statistics from 6 rows expect 2 matches")
+
+    // The first two are alike for longer than a sample.
+    notes = ["a".repeat(300) + "1", "a".repeat(300) + "2", "b", "c".repeat(300)]
+    _ = output_of("create notes note:text --index note")
+    _ = output_of("insert notes", "note\n{notes.join("\n")}")
+    _ = output_of("analyze notes")
+    for (first, second, guess) in [(0, 0, 2), (0, 1, 2), (1, 3, 3), (2, 3, 2)] {
+      expect guess_of("compare notes note --value {notes[first]} --value {notes[second]}")
+        .starts_with("Statistics from 4 rows expect {guess} matches")
+    }
   })
 }
 
@@ -531,6 +591,7 @@ test "a table from the first release can be read, and can grow" with scenarios {
 
     _ = output_of("insert photos more.csv")
     expect ids_of("scan photos year --from 2028 --sorted") == "4 34 64 17 47 77 9"
+    expect ids_of("scan photos year --value 2030 --value 2028 --sorted") == "4 34 64 9"
     expect ids_of("scan photos title --sorted").words().count() == 83
 
     next = "scan photos year --from 2028 --descending --bookmark next --limit 3"
@@ -581,6 +642,44 @@ test "an album can be paged through, newest first, while photos are added" with 
     conditions = "--where title>=dog.jpg --where album!=3 --where id<9"
     expect output_of("scan photos taken --from 150 --to 300 --descending {conditions} --memory 0")
       == photo_lines([eve, ice, gate, fog, dog])
+  })
+}
+
+test "a few chosen albums can be paged through, while the choice changes" with scenarios {
+  header = "id,title,album\n"
+  lines = [
+    "1,beach-day.jpg,12",
+    "2,cake-time.jpg,3",
+    "3,dog-walk.jpg,7",
+    "4,eve-party.jpg,12",
+    "5,\"fog, at dawn\",3",
+    "6,gate-open.jpg,40",
+    "7,hill-top.jpg,12",
+    "8,ice-on-the-pond.jpg,3",
+    "9,,7",
+  ]
+
+  with_media(() => {
+    columns = "id:int title:text album:int --index album --index title"
+    expect output_of("create photos {columns} --page-size 64") == ""
+    expect output_of("insert photos", header + lines.join("\n") + "\n") == "inserted 9 rows\n"
+    next = "--limit 4 --bookmark next.txt"
+    screens: List<(Text, List<Int>)> = [
+      ("album --value 3 --value 12 {next}", [2, 5, 8, 1]),
+      ("album --value 12 --value 25 --value 40 --where id!=4 {next} --method index", [7, 6]),
+      ("album --value 12 --descending --memory 0", [7, 4, 1]),
+      ("title --value '' --value dog --value 'fog, at dawn' --sorted --method table", [9, 5]),
+    ]
+
+    for (search, ids) in screens {
+      expect output_of("scan photos {search}")
+        == header + ids.map(id => "{lines[id - 1]}\n").join("")
+    }
+
+    expect run_command("scan photos album --value 3 --value 7,12")
+      == refusal(2, "expected a 64-bit integer for album, and found \"7,12\"")
+    expect run_command("compare photos album --value 3 --to 12")
+      is CommandResult { exit_code: 2, stdout: "", .. }
   })
 }
 

@@ -77,11 +77,20 @@ pub fn load(folder: Path) -> Statistics? {
 pub fn Statistics.expected_matches(self, query: Query, row_count: Size) -> Int {
   keys = @samples.get(query.column) else return 0
   if keys.is_empty() { return 0 }
+  row_count * keys.count(key => may_match(key, query.range)) / keys.size
+}
 
-  // A sample that was cut short would otherwise come before a range that starts at its own key.
-  from = query.range.from.map(key => copy key.first_items(max_sample_bytes))
-  range = Range { ..query.range, from }
-  row_count * keys.count(key => range.has(key)) / keys.size
+// A sample may have been cut short, and then it comes before its own key. So it's compared with
+// just as much of the range's start, or of the first value that isn't before it.
+fn may_match(sample: [u8], range: Range) -> Bool {
+  if range.ends_before(sample) { return false }
+  start = if range.values is some(values) {
+    values.in_order().get(values.count_below(sample)) else return false
+  } else {
+    range.from else return true
+  }
+
+  not sample.less(start.first_items(max_sample_bytes))
 }
 
 // A planner expects a seek for each match of an index scan, and just one for a table scan.

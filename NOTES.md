@@ -89,6 +89,9 @@ None.
 - `--memory` covers the held rows. Each spill keeps up to one more page in memory, so a
   very small one isn't written at all. The matches in the stretch of table that's being read, up to
   2 MiB or one page, only count as held once the scan goes on to read more.
+- With conditions, the sorted smooth scan also keeps the key and place of each row that fails before
+  its turn. Those get 1 MiB, and what the held rows leave of `--memory`. Beyond that they spill,
+  which `compare` counts.
 - Sorting takes about 4 MB for each core beyond `--memory`. With less than 256 KiB of `--memory`, a
   sorted scan keeps to one core and smaller buffers. The sorted smooth scan also keeps up to about
   1 MiB of index entries, to compare the held rows with. Every scan takes a few pages for each core

@@ -91,14 +91,17 @@ fn Holding.sort_loose(edit self) {
 
 fn Holding.footprint(self) -> Int { @loose.size + @held.sum(segment => segment.footprint()) }
 
-// Spills rows until the rest are within the allowance.
-pub fn Holding.make_room(edit self) {
-  if @footprint() <= @space.memory { return }
+pub fn Holding.spare(self) -> Size { max(@space.memory - @footprint(), 0) }
+
+// Spills rows until the rest are within the allowance, and any `extra` bytes.
+pub fn Holding.make_room(edit self, extra: Size = 0) {
+  memory = @space.memory + extra
+  if @footprint() <= memory { return }
   @sort_loose()
 
   // The latest segments go first, since they're still in the cache. A few more than have to go
   // make the next spill worth its cost.
-  var excess = @footprint() - max(@space.memory - 4 * @space.piece_bytes, 0), chosen = List<Size>()
+  var excess = @footprint() - max(memory - 4 * @space.piece_bytes, 0), chosen = List<Size>()
   for at, segment in reverse @held {
     if excess > 0 and segment.spill is none {
       chosen.push(at)

@@ -70,6 +70,10 @@ pub data Meter { pages: Size = 0, seeks: Size = 0 }
 // A page that follows the one before it costs 1, and one that needs a seek costs `seek_cost`.
 pub fn Meter.cost(self, seek_cost: Size) -> Int { @pages - @seeks + @seeks * seek_cost }
 
+pub fn Meter.plus(self, other: Meter) -> Meter {
+  Meter { pages: @pages + other.pages, seeks: @seeks + other.seeks }
+}
+
 // Where the last transfer in a file ended.
 pub type Head { next_page: Size? = none }
 

@@ -1,7 +1,7 @@
 // Some entries in order, to check that the rows about to be printed are the ones that are due.
 import ./buffers { Buffer }
 import ./entries { Direction }
-import ./records
+import ./records { Item }
 
 // Each entry is kept as a record with no row, so two rosters are compared by their bytes.
 pub type Roster { entries: Buffer = Buffer(), pub readonly count: Size = 0 }
@@ -12,6 +12,32 @@ pub inline fn Roster.bytes(self) -> [u8] { @entries.contents() }
 pub inline fn Roster.add(edit self, key: [u8], address: u64, direction: Direction = :ascending) {
   records.add_for(direction, edit @entries, key, address, [])
   @count += 1
+}
+
+// The entries of some records, in this order.
+pub fn Roster.of(bytes: [u8], order: [Item]) -> Roster {
+  var found = Roster()
+  for item in order {
+    found.add(records.key_at(bytes, item.start()), records.address_at(bytes, item.start()))
+  }
+
+  found
+}
+
+// Adds another's entries, apart from its first `done` bytes.
+pub fn Roster.add_rest(edit self, other: Roster, done: Size) {
+  @entries.add(other.bytes()[done..])
+  @count += records.count(other.bytes()[done..])
+}
+
+// Keeps at most the first `count` entries.
+pub fn Roster.truncate(edit self, count: Size) {
+  if @count <= count { return }
+  var end: Size = 0
+  for _ in 0..count { end = records.end_at(@bytes(), end) }
+  var kept = Buffer()
+  kept.add(@bytes()[..end])
+  (@entries, @count) = (kept, count)
 }
 
 // The first entry that was due and didn't come, or else one that came and wasn't due.
@@ -28,8 +54,8 @@ pub fn Roster.tick_off(self, edit done: Size, found: Roster) {
   done += came.size
 }
 
-// Does the same, but passes over any entries in between, whose rows have failed a condition.
-pub fn Roster.tick_off_some(self, edit done: Size, found: Roster) {
+// Does the same, but there may be other entries in between, which it adds to `others`.
+pub fn Roster.tick_off_some(self, edit done: Size, found: Roster, edit others: Roster) {
   require done <= @bytes().size
 
   var at: Size = 0
@@ -37,7 +63,10 @@ pub fn Roster.tick_off_some(self, edit done: Size, found: Roster) {
     entry = records.head_at(found.bytes(), at)
     while not @bytes()[done..].starts_with(entry) {
       if done == @bytes().size { fail Mismatch { address: records.address_at(entry, 0) } }
-      done = records.end_at(@bytes(), done)
+      end = records.end_at(@bytes(), done)
+      others.entries.add(@bytes()[done..end])
+      others.count += 1
+      done = end
     }
 
     (done, at) = (done + entry.size, at + entry.size)
@@ -91,20 +120,32 @@ test "only the same entries in the same order are ticked off" (
 
 type Small = u8 where it < 3
 
-test "with gaps, they still have to be due, and in order" (
+test "with gaps, they still have to be due, and in order, and the others are kept" (
   due: List<(Small, Small)>,
   came: List<(Small, Small)>,
 ) {
   roster = roster_of(due.map(((size, address)) => (u8(size), u8(address))))
-  var done: Size = 0, left = due[..]
+  var done: Size = 0, left = due[..], others = Roster(), expected = List<(u8, u8)>()
   for entry in came {
     found = roster_of([(entry.0, entry.1)])
     at = left.find(entry) else {
-      expect roster.tick_off_some(edit done, found) fails Mismatch { .. }
+      expect roster.tick_off_some(edit done, found, edit others) fails Mismatch { .. }
       return
     }
 
-    roster.tick_off_some(edit done, found)
+    roster.tick_off_some(edit done, found, edit others)
+    for (size, address) in left[..at] { expected.push((size, address)) }
     left = left[at + 1..]
   }
+
+  others.add_rest(roster, done)
+  for (size, address) in left { expected.push((size, address)) }
+  expect others.bytes() == roster_of(expected).bytes() and others.count == expected.size
+}
+
+test "a roster that's cut short keeps its first entries" (due: List<(u8, u8)>, count: Small) {
+  var roster = roster_of(due)
+  roster.truncate(count)
+  expected = roster_of(due.first_items(count))
+  expect roster.bytes() == expected.bytes() and roster.count == expected.count
 }

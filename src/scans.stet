@@ -9,6 +9,7 @@ import ./output { Lines, Output, Tally }
 import ./page_map { Run }
 import ./pages { Damaged, Head, Meter }
 import ./records { Item }
+import ./rejects { Rejects }
 import ./roster { Roster }
 import ./schema { Finder, Range }
 import ./sieve { Found, Sieve }
@@ -67,6 +68,7 @@ pub type Scan {
   pub sieve: Sieve,
   pub work: Work = Work {},
   pub held_rows: Holding,
+  rejects: Rejects,
   pub failures: Size = 0,  // in a sorted scan, the entries that had their turn and gave no row
   head: Head = Head.new(),
 }
@@ -110,6 +112,7 @@ pub fn Scan.read_pages(edit self, first: Size, end: Size) -> Found {
     }
 
     @held_rows.make_room()
+    if @sieve.query.is_filtered() { @rejects.make_room(@held_rows) }
     var found = @sieve.read(@source, stretch, @space, @room())
     @head.transfer(stretch.first, found.pages, edit @work.table_reads)
     @work.rows += found.printed
@@ -117,6 +120,7 @@ pub fn Scan.read_pages(edit self, first: Size, end: Size) -> Found {
     // A sorted scan holds every row but the one that the index pointed to.
     if @sieve.query.is_sorted and found.printed > 0 { @work.last_printed = @sieve.pointed_to }
     for batch in take found.held.take() { @held_rows.push(batch) }
+    for batch in take found.rejected.take() { @rejects.push(batch) }
     all.add(found)
     if @is_over() { break }
   }
@@ -124,13 +128,13 @@ pub fn Scan.read_pages(edit self, first: Size, end: Size) -> Found {
   all
 }
 
-// Prints the held rows that come before an entry, or all of them. They have to be those in `due`,
-// which the index has reached, apart from any that failed a condition and so were never held.
-pub fn Scan.release_due(edit self, until: Entry?, due: Roster) {
-  claim if succeeds and not (old @sieve).query.is_filtered() { Roster.finish returned _ }
+// Prints the held rows that come before an entry, or all of them. With those that have failed a
+// condition, they have to be the ones in `reached`, which the index has gone past.
+pub fn Scan.release_due(edit self, until: Entry?, take reached: Roster) {
+  claim if succeeds { Roster.finish returned _ }
 
   page_size = @source.page_size()
-  (direction, is_filtered) = (@sieve.query.direction, @sieve.query.is_filtered())
+  direction = @sieve.query.direction
   bound = until.map(entry => {
     var record = Buffer()
     records.add_for(direction, edit record, entry.key, entry.place.address(page_size), [])
@@ -138,45 +142,42 @@ pub fn Scan.release_due(edit self, until: Entry?, due: Roster) {
   })
 
   printed = {
+    due = if @sieve.query.is_filtered() { @pass_failures(reached, bound) } else { reached }
     (done, tally) = @held_rows.release(
       bound,
       @room(),
       (Size(0), Tally {}),
-      (bytes, order) => (lines_of(bytes, order, @source, @sieve), roster_of(bytes, order)),
+      (bytes, order) => (lines_of(bytes, order, @source, @sieve), Roster.of(bytes, order)),
       (edit so_far, take slice) => {
         // No row is printed until it's been compared with its entry.
         claim before Lines.print(lines) {
           lines == slice.0
-            and if is_filtered {
-              any Roster.tick_off_some(roster, _, found) returned _ {
-                roster == due and found == slice.1
-              }
-            } else {
-              any Roster.tick_off(roster, _, found) returned _ {
-                roster == due and found == slice.1
-              }
+            and any Roster.tick_off(roster, _, found) returned _ {
+              roster == due and found == slice.1
             }
         }
 
-        if is_filtered {
-          due.tick_off_some(edit so_far.0, slice.1)
-        } else {
-          due.tick_off(edit so_far.0, slice.1)
-        }
-
+        due.tick_off(edit so_far.0, slice.1)
         slice.0.print()
         so_far.1.add(slice.0)
       },
     )
 
-    if not is_filtered { due.finish(done) }
+    due.finish(done)
     tally
   } catch roster.Mismatch(mismatch) {
     fail stray(Place.at(records.address_for(direction, mismatch.address), page_size))
   }
 
   @work.add(printed)
-  @failures += due.count - printed.count
+}
+
+// Counts the entries whose rows have failed, and returns the others, as far as the limit.
+fn Scan.pass_failures(edit self, reached: Roster, take until: List<u8>?) -> Roster {
+  var due = @rejects.strike_from(reached, until)
+  @failures += reached.count - due.count
+  if @room() is some(rows) { due.truncate(rows) }
+  due
 }
 
 // Prints the rows that are still held. Once every page has been read, the index isn't asked.
@@ -216,15 +217,6 @@ fn lines_of(bytes: [u8], order: [Item], source: Table, asked: Sieve) -> Lines {
   lines
 }
 
-fn roster_of(bytes: [u8], order: [Item]) -> Roster {
-  var found = Roster()
-  for item in order {
-    found.add(records.key_at(bytes, item.start()), records.address_at(bytes, item.start()))
-  }
-
-  found
-}
-
 // Reads the whole table from its start. Sorted output has to wait until it has all been read.
 fn Scan.read_table(edit self) {
   claim Scan.read_pages.calls.size <= 1
@@ -245,7 +237,8 @@ pub fn run(method: Method, source: Table, query: Query, space: Space, output: Ou
   }
 
   held_rows = Holding(space, source.page_size())
-  var scan = Scan { source, space, sieve: Sieve { query, output }, held_rows }
+  rejected = Rejects(rejects.space_for(space), source.page_size())
+  var scan = Scan { source, space, sieve: Sieve { query, output }, held_rows, rejects: rejected }
   if method is :smooth { smooth.follow_index(edit scan) } else { scan.read_table() }
-  Work { ..scan.work, spill_traffic: scan.held_rows.traffic }
+  Work { ..scan.work, spill_traffic: scan.held_rows.traffic.plus(scan.rejects.traffic()) }
 }

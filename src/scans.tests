@@ -362,6 +362,45 @@ test "a row that isn't what the index says is a failure, even if it was held" {
   }
 }
 
+test "so it is with a condition, whether that row passes or fails, and whatever the limit" {
+  // The index goes through the pages in order. The row that's changed is the list's second.
+  keys = List.filled_by(44, id => if id % 4 < 2 and id < 40 { 10 * id } else { 1000 })
+  (direction, id, page, before) =
+    each((Direction.ascending, 1, 0, 0), (Direction.descending, 36, 9, 37))
+  var other_keys = copy keys
+  other_keys[id] += each(-1, 1, 100, 2000)
+  source = mismatched_table(keys, other_keys)
+
+  plain = Query { ..query_of(0, 999, is_sorted: true), direction, limit: each(none, some(Size(2))) }
+  query = each(with_ids(plain, :less, 99), with_ids(plain, :unequal, id), with_ids(plain, :less, 0))
+  expect scanned(:smooth, source, query, each(0, 1 << 20)) fails pages.Damaged {
+    what: "the index of page {page}",
+  }
+
+  expect "{before.zero_pad(5)},{10 * before}\n".starts_with(Stdout.out)
+}
+
+fn is_refused(source: Table, query: Query) -> Bool {
+  _ = scanned(:smooth, source, query, 0) catch pages.Damaged(_) { return true }
+  false
+}
+
+test "a condition hides no damage that the scan would notice without it" (
+  keys: List<Key>,
+  changes: List<(u8, Key)>,
+  direction: Direction,
+  operator: Operator,
+  id: u8,
+) {
+  numbers = keys.map(key => Int(key)) + List.filled(12, 5)
+  var other_keys = copy numbers
+  for (at, key) in changes.first_items(2) { other_keys[at % numbers.size] = key }
+  source = mismatched_table(numbers, other_keys)
+  plain = Query { ..query_of(-3, 3, is_sorted: true), direction }
+  expect is_refused(source, with_ids(plain, operator, id % numbers.size))
+    == is_refused(source, plain)
+}
+
 test "a held row that the index doesn't bear out isn't printed" {
   // The first page has three matches, and the last has one, which comes after those.
   keys = List.filled_by(40, id => if id < 3 or id == 36 { 10 * id } else { 1000 })

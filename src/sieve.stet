@@ -3,12 +3,13 @@
 import cores
 import ./buffers { Buffer }
 import ./conditions
-import ./entries { Entry, Place }
+import ./entries { Direction, Entry, Place }
 import ./holding { Batch, Space }
 import ./matching { Located, Matcher }
 import ./output { Lines, Output }
 import ./page_map { Run }
 import ./records
+import ./rejects
 import ./scans { Query }
 import ./schema { Finder }
 import ./storage { Table }
@@ -65,14 +66,22 @@ pub data Found {
   pages: Size = 0,  // how many were read
   printed: Size = 0,
   held: List<Batch> = [],
+  rejected: List<Batch> = [],     // the entries of those that would be held, but failed a condition
   match_counts: List<Size> = [],  // for each page in turn, if an entry led to them
   has_entry: Bool = false,
 }
 
 // Where one piece's matches go. They're printed, or else held until their turn.
-type Takings { lines: Lines, early: Buffer, has_entry: Bool = false }
+type Takings { lines: Lines, early: Buffer, rejected: Buffer, has_entry: Bool = false }
 
-spec fn taken_count() -> Int { Lines.add.calls.size + records.add_for.calls.size }
+inline fn Takings.hold(edit self, direction: Direction, key: [u8], address: u64, row: [u8]) {
+  claim records.add_for(direction, _, key, address, row) called
+  claim records.add_for.calls.size == 1
+
+  records.add_for(direction, edit @early, key, address, row)
+}
+
+spec fn taken_count() -> Int { Lines.add.calls.size + Takings.hold.calls.size }
 
 spec fn Sieve.passing(self, contents: [u8], matches: [Located]) -> [Located] {
   matches.filter(row => {
@@ -100,7 +109,7 @@ inline fn Sieve.take_matches(
       and (not @query.is_sorted or @pointed_to?.place == next.place_on(page))
   }
 
-  claim before records.add_for(direction, _, key, address, row) {
+  claim before Takings.hold(_, direction, key, address, row) {
     passing.get(taken_count()) is some(next)
       and direction == @query.direction
       and row == next.row_in(contents)
@@ -123,10 +132,19 @@ inline fn Sieve.take_matches(
       (takings.has_entry, is_early) = (true, false)
     }
 
-    if not conditions.are_met(@query.conditions, row) { continue }
+    if not conditions.are_met(@query.conditions, row) {
+      // Only a scan that follows the index will ask what became of it.
+      if is_early and @pointed_to is not none {
+        address = place.address(source.page_size())
+        records.add_for(@query.direction, edit takings.rejected, matcher.key_in(row), address, [])
+      }
+
+      continue
+    }
+
     if is_early {
       address = place.address(source.page_size())
-      records.add_for(@query.direction, edit takings.early, matcher.key_in(row), address, row)
+      takings.hold(@query.direction, matcher.key_in(row), address, row)
       continue
     }
 
@@ -180,6 +198,7 @@ fn Sieve.sift(self, source: Table, piece: Run, space: Space, room: Size?) -> (Fo
   var takings = Takings {
     lines: Lines { text: Buffer(piece_size) },
     early: Buffer(piece_size + piece_size / 2),
+    rejected: Buffer(piece_size),
   }
 
   matcher = Matcher(source.columns(), @query, @last_wanted())
@@ -206,10 +225,14 @@ fn Sieve.sift(self, source: Table, piece: Run, space: Space, room: Size?) -> (Fo
     takings.lines.count != room
   })
 
-  Takings { lines, early, has_entry } = take takings
+  Takings { lines, early, rejected, has_entry } = take takings
   (found.printed, found.has_entry) = (lines.count, has_entry)
   if early.size > 0 {
     found.held.push(space.batch_of(early.into_list(), source.page_size()))
+  }
+
+  if rejected.size > 0 {
+    found.rejected.push(rejects.space_for(space).batch_of(rejected.into_list(), source.page_size()))
   }
 
   (found, lines)
@@ -218,12 +241,13 @@ fn Sieve.sift(self, source: Table, piece: Run, space: Space, room: Size?) -> (Fo
 // Adds what some later pages had.
 pub fn Found.add(edit self, take later: Found) {
   claim @match_counts == old @match_counts + later.match_counts
-  claim @held == old @held + later.held
+  claim @held == old @held + later.held and @rejected == old @rejected + later.rejected
   claim @printed == old @printed + later.printed
 
   @pages += later.pages
   @printed += later.printed
   @held.append(take later.held)
+  @rejected.append(take later.rejected)
   @match_counts.extend(later.match_counts)
   @has_entry = @has_entry or later.has_entry
 }

@@ -56,6 +56,12 @@ for order in --sorted --descending; do
   done
 done
 
+# The entries of the rows that fail have to spill, and these lists spill the most.
+costs_at_most 3tables places city --descending --where 'id<0' --memory 0
+costs_at_most 3tables places visits --sorted --where 'id<0' --memory 0
+awk -F, 'NR > 1 && $4 < 100' places.csv | sort -s -t, -k3,3 > expected
+"$PROGRAM" scan places city --sorted --where 'visits<100' --memory 0 | tail -n +2 | cmp - expected
+
 # One album, newest first, by each method in turn.
 costs_at_most 4000 media taken --descending --where album=8
 awk -F, '$3 == 8' media.csv | sort -s -t, -k4,4n | tac > expected

@@ -172,15 +172,13 @@ pub fn Matcher.list_matches(self, page: Size, contents: [u8], edit matches: List
     @finder.cell_in(row.row_in(contents)) is some(key) and @confirms(key, row.place_on(page))
   })
 
-  // These are passes of their own, so that a scan with no values or no mark doesn't pay for them on
-  // each row.
-  if @range.values is some(values) {
-    matches.retain(row => @finder.cell_in(row.row_in(contents)) is some(key) and values.has(key))
-  }
-
-  if @course.after is none { return }
+  // This is a pass of its own, so that a scan with no values or mark doesn't pay for it on each
+  // row.
+  if @range.values is none and @course.after is none { return }
   matches.retain(row => {
-    @finder.cell_in(row.row_in(contents)) is some(key) and @course.has(key, row.place_on(page))
+    @finder.cell_in(row.row_in(contents)) is some(key)
+      and not (@range.values is some(values) and not values.has(key))
+      and @course.has(key, row.place_on(page))
   })
 }
 

@@ -89,6 +89,14 @@ screens() {
   done
 }
 
+# Lists a few albums or cities that are far apart.
+chosen() {
+  for step in $(seq 0 9); do
+    pace scan "$db/media" album --value $step --value $((4000 + step)) --sorted
+    pace scan "$db/places" city --value city-010$step --value city-190$step --descending --limit 20
+  done
+}
+
 total=0
 part() {
   name=$1
@@ -120,4 +128,5 @@ part compare ranges compare
 part compare-sorted ranges compare --sorted
 part screens screens
 part ranges-descending ranges scan --descending --where 'id!=1'
+part chosen chosen
 if [ "$mode" != memory ]; then printf '%-18s %6d\n' total "$total"; fi

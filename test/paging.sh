@@ -72,6 +72,24 @@ for turn in $(seq 1 8); do
 done > shown
 cmp shown expected
 
+# A few albums that are far apart.
+for order in "" --descending; do
+  "$PROGRAM" compare media album --value 8 --value 4000 $order > costs
+  awk '$1 == "smooth" { pages = $3 } END { exit !(pages ~ /^[0-9]+$/ && pages <= 20) }' costs ||
+    { echo "expected at most 20 index pages"; cat costs; exit 1; }
+done
+
+awk -F, '$3 == 8 || $3 == 4000' media.csv | sort -s -t, -k3,3n > expected
+page_through 200 media album --value 4000 --value 8
+
+# 40,000 values, which take about half of the longest command line.
+awk -F, 'NR % 50 == 2 { print "--value=" $5 }' media.csv > values
+awk -F, 'NR == FNR { chosen[$0]; next } ("--value=" $5) in chosen' values media.csv |
+  sort -s -t, -k5,5n > expected
+for method in smooth index table; do
+  "$PROGRAM" scan media bytes $(cat values) --sorted --method $method | tail -n +2 | cmp - expected
+done
+
 # Output that's lost leaves the mark where it was, whether it's short or long.
 rm mark
 album --limit 20 > screen

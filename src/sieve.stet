@@ -1,9 +1,10 @@
 // Finds the matches in a stretch of the table. A long one is cut into pieces, which the cores
 // share.
 import cores
+import hint
 import ./buffers { Buffer }
 import ./conditions
-import ./entries { Direction, Entry, Place }
+import ./entries { Entry, Place }
 import ./holding { Batch, Space }
 import ./matching { Located, Matcher }
 import ./output { Lines, Output }
@@ -72,16 +73,9 @@ pub data Found {
 }
 
 // Where one piece's matches go. They're printed, or else held until their turn.
-type Takings { lines: Lines, early: Buffer, rejected: Buffer, has_entry: Bool = false }
+type Takings { lines: Lines, early: Buffer, has_entry: Bool = false }
 
-inline fn Takings.hold(edit self, direction: Direction, key: [u8], address: u64, row: [u8]) {
-  claim records.add_for(direction, _, key, address, row) called
-  claim records.add_for.calls.size == 1
-
-  records.add_for(direction, edit @early, key, address, row)
-}
-
-spec fn taken_count() -> Int { Lines.add.calls.size + Takings.hold.calls.size }
+spec fn taken_count() -> Int { Lines.add.calls.size + records.add_for.calls.size }
 
 spec fn Sieve.passing(self, contents: [u8], matches: [Located]) -> [Located] {
   matches.filter(row => {
@@ -109,7 +103,7 @@ inline fn Sieve.take_matches(
       and (not @query.is_sorted or @pointed_to?.place == next.place_on(page))
   }
 
-  claim before Takings.hold(_, direction, key, address, row) {
+  claim before records.add_for(direction, _, key, address, row) {
     passing.get(taken_count()) is some(next)
       and direction == @query.direction
       and row == next.row_in(contents)
@@ -132,24 +126,35 @@ inline fn Sieve.take_matches(
       (takings.has_entry, is_early) = (true, false)
     }
 
-    if not conditions.are_met(@query.conditions, row) {
-      // Only a scan that follows the index will ask what became of it.
-      if is_early and @pointed_to is not none {
-        address = place.address(source.page_size())
-        records.add_for(@query.direction, edit takings.rejected, matcher.key_in(row), address, [])
-      }
-
-      continue
-    }
-
+    if not conditions.are_met(@query.conditions, row) { continue }
     if is_early {
       address = place.address(source.page_size())
-      takings.hold(@query.direction, matcher.key_in(row), address, row)
+      records.add_for(@query.direction, edit takings.early, matcher.key_in(row), address, row)
       continue
     }
 
     takings.lines.add(@output, source.columns(), row)
     if takings.lines.count == room { break }
+  }
+}
+
+// Adds the entries of the matches that fail a condition before their turn. It's a pass of its own,
+// so that a scan with no conditions doesn't pay for it on each row.
+fn Sieve.note_rejects(
+  self,
+  source: Table,
+  matcher: Matcher,
+  page: Size,
+  contents: [u8],
+  matches: [Located],
+  edit rejected: Buffer,
+) {
+  hint.no_inline()
+  for located in matches {
+    (row, place) = (located.row_in(contents), located.place_on(page))
+    if @pointed_to?.place == place or conditions.are_met(@query.conditions, row) { continue }
+    address = place.address(source.page_size())
+    records.add_for(@query.direction, edit rejected, matcher.key_in(row), address, [])
   }
 }
 
@@ -194,11 +199,10 @@ fn Sieve.sift(self, source: Table, piece: Run, space: Space, room: Size?) -> (Fo
 
   // The page that's still filling isn't in the file, so it only counts once the scan gets to it.
   var found = Found { pages: min(piece.end, source.catalog.full_pages) - piece.first }
-  var matches = List<Located>()
+  var matches = List<Located>(), rejected = Buffer(piece_size)
   var takings = Takings {
     lines: Lines { text: Buffer(piece_size) },
     early: Buffer(piece_size + piece_size / 2),
-    rejected: Buffer(piece_size),
   }
 
   matcher = Matcher(source.columns(), @query, @last_wanted())
@@ -220,12 +224,15 @@ fn Sieve.sift(self, source: Table, piece: Run, space: Space, room: Size?) -> (Fo
     found.pages = max(found.pages, page + 1 - piece.first)
     if @pointed_to is not none {
       found.match_counts.push(@count_of(matcher, page, contents, matches))
+      if @query.is_sorted and @query.is_filtered() {
+        @note_rejects(source, matcher, page, contents, matches, edit rejected)
+      }
     }
 
     takings.lines.count != room
   })
 
-  Takings { lines, early, rejected, has_entry } = take takings
+  Takings { lines, early, has_entry } = take takings
   (found.printed, found.has_entry) = (lines.count, has_entry)
   if early.size > 0 {
     found.held.push(space.batch_of(early.into_list(), source.page_size()))

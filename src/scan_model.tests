@@ -231,39 +231,46 @@ fn any_space(edit rng: Rng) -> Space {
   }
 }
 
+fn check_search(source: Table, rows: [Row], search: Search, edit rng: Rng) {
+  expected = search.expected(rows)
+  limit = rng.below(expected.size + 2)
+  space = any_space(edit rng)
+  for method in Method.all {
+    expect printed(method, source, search.query(true, none), space) == expected
+    expect printed(method, source, search.query(true, limit), space) == expected.first_items(limit)
+    expect printed(method, source, search.query(false, none), space).sorted() == expected.sorted()
+
+    descending = Query { ..search.query(true, none), direction: :descending }
+    expect printed(method, source, descending, space) == expected.reversed()
+    expect printed(method, source, Query { ..descending, limit }, space)
+      == expected.reversed().first_items(limit)
+
+    some_lines = printed(method, source, search.query(false, limit), space)
+    expect some_lines.size == Set.of(some_lines).size == min(limit, expected.size)
+    expect Set.of(expected).has_all(Set.of(some_lines))
+  }
+}
+
 fn check_searches(rows: [Row], names: [Names], edit rng: Rng) {
   source = storage.open("table")
-  for turn, is_by_name in [true, true, true, false, true, false, true, false] {
+  for turn, is_by_name in [true, true, true, false, true, false] {
     search = Search {
       is_by_name,
       from: any_end(names, edit rng),
       to: any_end(names, edit rng),
-      chosen: if turn < 6 { [] } else { any_chosen(rows, names, edit rng) },
-      tests: if turn < 4 or (turn >= 6 and rng.below(2) == 0) {
-        []
-      } else {
-        any_tests(rows, edit rng)
-      },
+      tests: if turn < 4 { [] } else { any_tests(rows, edit rng) },
     }
 
-    expected = search.expected(rows)
-    limit = rng.below(expected.size + 2)
-    space = any_space(edit rng)
-    for method in Method.all {
-      expect printed(method, source, search.query(true, none), space) == expected
-      expect printed(method, source, search.query(true, limit), space)
-        == expected.first_items(limit)
-      expect printed(method, source, search.query(false, none), space).sorted() == expected.sorted()
+    check_search(source, rows, search, edit rng)
+  }
+}
 
-      descending = Query { ..search.query(true, none), direction: :descending }
-      expect printed(method, source, descending, space) == expected.reversed()
-      expect printed(method, source, Query { ..descending, limit }, space)
-        == expected.reversed().first_items(limit)
-
-      some_lines = printed(method, source, search.query(false, limit), space)
-      expect some_lines.size == Set.of(some_lines).size == min(limit, expected.size)
-      expect Set.of(expected).has_all(Set.of(some_lines))
-    }
+fn check_chosen_values(rows: [Row], names: [Names], edit rng: Rng) {
+  source = storage.open("table")
+  for is_by_name in [true, false] {
+    chosen = any_chosen(rows, names, edit rng)
+    tests: List<Test> = if rng.below(2) == 0 { [] } else { any_tests(rows, edit rng) }
+    check_search(source, rows, Search { is_by_name, from: none, to: none, chosen, tests }, edit rng)
   }
 }
 
@@ -275,6 +282,12 @@ test "every method prints what the model does" (inserts: Inserts, a: Names, b: N
   check_searches(rows, [a, b], edit rng)
 }
 
+test "so it does for chosen values" (inserts: Inserts, a: Names, b: Names, seed: Int) {
+  var rng = random.new(seed)
+  rows = grow_table(inserts.map(size => Int(size)), [a, b], edit rng)
+  check_chosen_values(rows, [a, b], edit rng)
+}
+
 test "so it does when both of an index's trees have the same kind of keys" {
   names = each(Names.all)
   var rng = random.new(Int(names))
@@ -283,6 +296,7 @@ test "so it does when both of an index's trees have the same kind of keys" {
   catalog = source.catalog
   expect catalog.base?.row_count == 300 and catalog.trees.all(tree => tree.levels > 1)
   check_searches(rows, [names], edit rng)
+  check_chosen_values(rows, [names], edit rng)
 }
 
 // The model of a screen: the matching lines that come after the marked one, among all of the rows.

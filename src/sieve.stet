@@ -1,7 +1,6 @@
 // Finds the matches in a stretch of the table. A long one is cut into pieces, which the cores
 // share.
 import cores
-import hint
 import ./buffers { Buffer }
 import ./conditions
 import ./entries { Entry, Place }
@@ -149,7 +148,6 @@ fn Sieve.note_rejects(
   matches: [Located],
   edit rejected: Buffer,
 ) {
-  hint.no_inline()
   for located in matches {
     (row, place) = (located.row_in(contents), located.place_on(page))
     if @pointed_to?.place == place or conditions.are_met(@query.conditions, row) { continue }
